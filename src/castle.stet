@@ -1,0 +1,178 @@
+// The castle: the rooms that are still attached, and their weight and balance.
+import ./board { Spot, keep_spot }
+import ./rooms { Room }
+import ./tiles { Tile, Tiles, Trace, leads_to_keep, trace_attached }
+
+pub type Castle { pub readonly tiles: Tiles, attached: Trace }
+  // The keep stays on the balloon.
+  claim has_keep(@tiles)
+  // **Nothing floats.** Every room is joined to the keep through other rooms.
+  claim every room: Room { @tiles.has(room) == @attached.has(room) }
+  claim leads_to_keep(@tiles, @attached)
+  // No two rooms share a square.
+  claim are_apart(@tiles)
+
+spec fn has_keep(tiles: Tiles) -> Bool { tiles.get(:keep) is some(tile) and tile.spot == keep_spot }
+
+spec fn are_apart(tiles: Tiles) -> Bool {
+  every a, first in tiles {
+    every b, second in tiles { a == b or first.spot != second.spot }
+  }
+}
+
+spec fn Castle.is_clear_of(self, spot: Spot) -> Bool {
+  every room: Room {
+    not (@tiles.get(room) is some(tile) and tile.spot.touches(spot))
+  }
+}
+
+// Whether `castle` is what's left of `tiles` once the rooms that are cut off have fallen.
+pub spec fn is_left_of(castle: Castle, tiles: Tiles) -> Bool {
+  every room: Room {
+    if castle.has(room) {
+      castle.tiles.get(room) == tiles.get(room)
+    } else if tiles.get(room) is some(tile) {
+      castle.is_clear_of(tile.spot)
+    }
+  }
+}
+
+// Every castle is made here. Whatever isn't attached to the keep falls.
+fn settle(tiles: Tiles) -> Castle {
+  proved require has_keep(tiles) and are_apart(tiles)
+  claim is_left_of(result, tiles)
+
+  attached = trace_attached(tiles)
+  Castle { tiles: only(tiles, attached), attached }
+}
+
+fn only(tiles: Tiles, kept: Trace) -> Tiles {
+  claim every room: Room {
+    result.get(room) == if kept.has(room) { tiles.get(room) } else { none }
+  }
+
+  tiles.filter((room, _) => kept.has(room))
+}
+
+// Returns none unless the keep is on the balloon and each room has a square to itself.
+pub fn Castle.of(tiles: Tiles) -> Castle? {
+  if tiles.get(:keep)?.spot != keep_spot { return none }
+  if tiles.any((a, first) => tiles.any((b, second) => a != b and first.spot == second.spot)) {
+    return none
+  }
+
+  settle(tiles)
+}
+
+pub fn Castle.has(self, room: Room) -> Bool { @tiles.has(room) }
+
+pub fn Castle.room_at(self, spot: Spot) -> Room? {
+  claim if result is some(room) { @tiles.get(room)?.spot == spot }
+  claim if result is none {
+    every _, tile in @tiles { tile.spot != spot }
+  }
+
+  for room, tile in @tiles {
+    if tile.spot == spot { return room }
+  }
+
+  none
+}
+
+// In tons.
+pub fn Castle.weight(self) -> Int {
+  claim result == @tiles.values().sum(tile => tile.weight)
+
+  var total = 0
+  for _, tile in @tiles { total += tile.weight }
+  total
+}
+
+// Each room's weight times its columns from the middle. It's negative if the castle leans left.
+pub fn Castle.lean(self) -> Int {
+  claim result == @tiles.values().sum(tile => tile.weight * (tile.spot.column - 4))
+
+  var total = 0
+  for _, tile in @tiles { total += tile.weight * tile.spot.lever() }
+  total
+}
+
+pub table Refusal | message: Str {
+  not_aboard      | "That room has already gone."
+  keep_stays      | "The keep holds the balloon, and stays where it is."
+  square_taken    | "That square is taken."
+  in_midair       | "Nothing would hold it up there."
+}
+
+// Returns the castle that's left when this room is dropped.
+pub fn Castle.without(self, room: Room) -> Castle {
+  claim succeeds == (@has(room) and room != :keep)
+  claim if succeeds { not result.has(room) }
+
+  // The other rooms stay as they were, and one falls only if it touches nothing that's left.
+  claim if succeeds {
+    every other: Room {
+      if result.has(other) {
+        result.tiles.get(other) == @tiles.get(other)
+      } else if other != room and @tiles.get(other) is some(tile) {
+        result.is_clear_of(tile.spot)
+      }
+    }
+  }
+
+  if not @has(room) { fail Refusal.not_aboard }
+  if room == :keep { fail Refusal.keep_stays }
+
+  var tiles = copy @tiles
+  tiles.swap_remove(room)
+  settle(tiles)
+}
+
+// Returns the castle that's left when this room is moved to a free square.
+pub fn Castle.shifted(self, room: Room, spot: Spot) -> Castle {
+  claim if succeeds {
+    @has(room) and result.tiles.get(room) == Tile { ..@tiles[room], spot }
+  }
+
+  // The other rooms stay as they were, and one falls only if it touches nothing that's left.
+  claim if succeeds {
+    every other: Room {
+      if result.has(other) {
+        other == room or result.tiles.get(other) == @tiles.get(other)
+      } else if @tiles.get(other) is some(tile) {
+        result.is_clear_of(tile.spot)
+      }
+    }
+  }
+
+  tile = @tiles.get(room) else fail Refusal.not_aboard
+  if room == :keep { fail Refusal.keep_stays }
+  if @room_at(spot) is not none { fail Refusal.square_taken }
+
+  var tiles = copy @tiles
+  tiles[room] = Tile { ..tile, spot }
+  castle = settle(tiles)
+  if not castle.has(room) { fail Refusal.in_midair }
+  castle
+}
+
+// Builds a castle from rows of room names, with a dot for a free square. The last row is the bottom
+// one, and each row is centered on the keep. It's for the program's own plans, so a mistake panics.
+pub fn Castle.from_plan(plan: [Str]) -> Castle {
+  var tiles = Map<Room, Tile>()
+  for row, line in plan {
+    names = line.words().list()
+    for column, name in names {
+      if name == "." { continue }
+      room = Room.from_name(name) else panic("a plan has an unknown room")
+      spot = Spot {
+        column: keep_spot.column - names.size / 2 + column,
+        row: board.rows - plan.size + row,
+      }
+
+      tiles[room] = Tile { spot, weight: room.weight }
+    }
+  }
+
+  Castle.of(tiles) else panic("a plan has its keep off the balloon")
+}
