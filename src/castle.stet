@@ -1,9 +1,10 @@
-// The castle: the rooms that are still attached, and their weight and balance.
+// The castle: the rooms that are still attached, their weight and balance, and which of them work.
 import ./board { Spot, keep_spot }
-import ./rooms { Room }
+import ./rooms { Room, Supply }
+import ./supplies { is_complete, leads_to_sources, receives, trace_working }
 import ./tiles { Tile, Tiles, Trace, leads_to_keep, trace_attached }
 
-pub type Castle { pub readonly tiles: Tiles, attached: Trace }
+pub type Castle { pub readonly tiles: Tiles, attached: Trace, working: Trace }
   // The keep stays on the balloon.
   claim has_keep(@tiles)
   // **Nothing floats.** Every room is joined to the keep through other rooms.
@@ -11,6 +12,8 @@ pub type Castle { pub readonly tiles: Tiles, attached: Trace }
   claim leads_to_keep(@tiles, @attached)
   // No two rooms share a square.
   claim are_apart(@tiles)
+  // **Nothing runs on nothing.** A room works exactly when its supplies trace back to a source.
+  claim leads_to_sources(@tiles, @working) and is_complete(@tiles, @working)
 
 spec fn has_keep(tiles: Tiles) -> Bool { tiles.get(:keep) is some(tile) and tile.spot == keep_spot }
 
@@ -43,7 +46,8 @@ fn settle(tiles: Tiles) -> Castle {
   claim is_left_of(result, tiles)
 
   attached = trace_attached(tiles)
-  Castle { tiles: only(tiles, attached), attached }
+  left = only(tiles, attached)
+  Castle { tiles: left, attached, working: trace_working(left) }
 }
 
 fn only(tiles: Tiles, kept: Trace) -> Tiles {
@@ -65,6 +69,30 @@ pub fn Castle.of(tiles: Tiles) -> Castle? {
 }
 
 pub fn Castle.has(self, room: Room) -> Bool { @tiles.has(room) }
+
+pub fn Castle.works(self, room: Room) -> Bool { @working.has(room) }
+
+// **No perpetual motion.** Once the last source has gone, no room that needs anything works.
+pub proof fn nothing_works_without_a_source(castle: Castle, room: Room, supply: Supply) {
+  require not supplies.has_source(castle.tiles) and room.needs.has(supply)
+  claim not castle.works(room)
+
+  if castle.working.get(room) is some(place) {
+    supplies.starved_up_to(castle.tiles, castle.working, place)
+  }
+}
+
+// The supplies that the room needs and doesn't get.
+pub fn Castle.lacks(self, room: Room) -> List<Supply> {
+  claim if @has(room) { result.is_empty() == @works(room) }
+
+  room.needs.filter(supply => not receives(@tiles, @working, room, supply))
+}
+
+// Whether one room is giving the other something that it needs.
+pub fn Castle.supplies(self, giver: Room, room: Room) -> Bool {
+  @works(giver) and room.needs.any(supply => supplies.can_supply(@tiles, giver, room, supply))
+}
 
 pub fn Castle.room_at(self, spot: Spot) -> Room? {
   claim if result is some(room) { @tiles.get(room)?.spot == spot }

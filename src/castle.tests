@@ -1,3 +1,5 @@
+import random
+
 fn at(column: board.Column, row: board.Row) -> Spot { Spot { column, row } }
 
 fn aboard(castle: Castle) -> List<Room> { Room.all.filter(room => castle.has(room)) }
@@ -57,4 +59,100 @@ test "moves that make no sense are refused" {
 
   // The mill is beside that square, but it hangs from the room that's moving.
   expect tower().shifted(:cistern, at(7, 4)) fails :in_midair
+}
+
+fn working(castle: Castle) -> List<Room> { Room.all.filter(room => castle.works(room)) }
+
+test "a supply is passed along a chain, which stops when its source goes" {
+  chain = Castle.from_plan(["cistern . . . .", "stairs boiler keep dynamo library"])
+  expect working(chain) == aboard(chain)
+  expect chain.supplies(:boiler, :dynamo) and not chain.supplies(:cistern, :dynamo)
+
+  dry = chain.without(:cistern)
+  expect working(dry) == [:keep, :stairs] and dry.weight() == chain.weight() - 8
+  expect dry.lacks(:boiler) == [:water] and dry.lacks(:library) == [:power]
+}
+
+test "a ring of rooms can't keep itself going" {
+  ring = Castle.from_plan(["boiler dynamo pump", ". keep mill"])
+  expect working(ring) == aboard(ring)
+  expect working(ring.without(:mill)) == [:keep]
+}
+
+test "a supply carries as far as its giver's reach, and no further" {
+  row = Castle.from_plan(["hearth keep parlour"])
+  expect row.works(:parlour)
+  expect not Castle.from_plan([". hearth keep stairs parlour"]).works(:parlour)
+  expect row.shifted(:parlour, at(4, 3)).works(:parlour)
+}
+
+test "a room needs all of its supplies, and any one giver of each" {
+  both = Castle.from_plan(["hearth baths pump", "cistern keep mill"])
+  expect both.without(:cistern).works(:baths) and both.without(:pump).works(:baths)
+  expect both.without(:cistern).without(:mill).lacks(:baths) == [:water]
+  expect both.without(:hearth).lacks(:baths) == [:heat]
+}
+
+test "a source that has fallen supplies nothing" {
+  castle = Castle.from_plan([". library keep stairs mill"])
+  expect castle.works(:library) and not castle.without(:stairs).works(:library)
+}
+
+// A plain model, from the words of the spec. It calls nothing of the castle's.
+
+fn model_steps(tiles: Tiles, a: Room, b: Room) -> Int {
+  (from, to) = (tiles[a].spot, tiles[b].spot)
+  (from.column - to.column).abs() + (from.row - to.row).abs()
+}
+
+fn model_attached(tiles: Tiles) -> List<Room> {
+  var found: List<Room> = [:keep]
+  for _ in Room.all {
+    found = Room.all.filter(room => {
+      room == :keep or tiles.has(room) and found.any(other => model_steps(tiles, room, other) <= 1)
+    })
+  }
+
+  found
+}
+
+fn model_working(tiles: Tiles) -> List<Room> {
+  attached = model_attached(tiles)
+  var found = List<Room>()
+  for _ in Room.all {
+    found = attached.filter(room => room.needs.all(supply => {
+      found.any(giver => giver.gives == supply and model_steps(tiles, room, giver) <= giver.reach)
+    }))
+  }
+
+  found
+}
+
+// All thirty rooms, thrown at the board.
+fn scattered(seed: u32) -> Tiles {
+  var spots =
+    List.filled_by(board.columns * board.rows, i => at(i % board.columns, i / board.columns))
+  spots.retain(spot => spot != keep_spot)
+  var rng = random.new(seed)
+  rng.shuffle(edit spots)
+  Map.of(Room.all, room => {
+    (
+      room,
+      Tile { spot: if room == :keep { keep_spot } else { spots[Int(room)] }, weight: room.weight },
+    )
+  })
+}
+
+test "any castle agrees with the model, as it's taken apart" (seed: u32, drops: [Room; 6]) {
+  var tiles = scattered(seed)
+  var castle = Castle.of(tiles) else panic("the rooms overlap")
+  for room in drops {
+    attached = model_attached(tiles)
+    expect aboard(castle) == attached and working(castle) == model_working(tiles)
+    expect castle.weight() == attached.sum(one => one.weight)
+    expect castle.lean() == attached.sum(one => one.weight * (tiles[one].spot.column - 4))
+    if room == :keep or not attached.has(room) { continue }
+    tiles.swap_remove(room)
+    castle = castle.without(room)
+  }
 }
