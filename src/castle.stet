@@ -1,8 +1,8 @@
 // The castle: the rooms that are still attached, their weight and balance, and which of them work.
 import ./board { Spot, keep_spot }
-import ./rooms { Room, Supply }
+import ./rooms { Room, Supply, likes, neighbor_bonus }
 import ./supplies { is_complete, leads_to_sources, receives, trace_working }
-import ./tiles { Tile, Tiles, Trace, leads_to_keep, trace_attached }
+import ./tiles { Tile, Tiles, Trace, are_neighbors, leads_to_keep, trace_attached }
 
 pub type Castle { pub readonly tiles: Tiles, attached: Trace, working: Trace }
   // The keep stays on the balloon.
@@ -124,6 +124,22 @@ pub fn Castle.lean(self) -> Int {
   for _, tile in @tiles { total += tile.weight * tile.spot.lever() }
   total
 }
+
+// Whether `other` works, and shares a wall, a floor or a ceiling with the room.
+pub fn Castle.has_next_door(self, room: Room, other: Room) -> Bool {
+  @works(other) and are_neighbors(@tiles, room, other)
+}
+
+pub fn Castle.comfort_of(self, room: Room) -> Size {
+  // A room that has gone or stopped is no comfort to anyone.
+  claim if not (@has(room) and @works(room)) { result == 0 }
+  claim if @works(room) { result >= room.comfort }
+
+  if not @works(room) { return 0 }
+  room.comfort + neighbor_bonus * likes(room).count(other => @has_next_door(room, other))
+}
+
+pub fn Castle.comfort(self) -> Int { Room.all.sum(room => @comfort_of(room)) }
 
 pub table Refusal | message: Str {
   not_aboard      | "That room has already gone."

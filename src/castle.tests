@@ -98,6 +98,20 @@ test "a source that has fallen supplies nothing" {
   expect castle.works(:library) and not castle.without(:stairs).works(:library)
 }
 
+test "a room gains comfort from each working neighbor that it likes" {
+  castle = Castle.from_plan(["study library hearth", ". keep mill"])
+  expect castle.comfort_of(:library) == 8 + 2 + 2 and castle.comfort_of(:study) == 3 + 2
+  expect castle.comfort() == 12 + 5 + 2 + 2
+  expect castle.shifted(:study, at(3, 4)).comfort_of(:library) == 8 + 2
+}
+
+test "a room that has stopped gives no comfort, to itself or to its neighbors" {
+  castle = Castle.from_plan(["hearth bedroom baths", ". keep cistern"])
+  expect castle.comfort_of(:bedroom) == 6 + 2 and castle.comfort_of(:baths) == 10 + 2
+  dry = castle.without(:cistern)
+  expect dry.comfort_of(:bedroom) == 6 and dry.comfort_of(:baths) == 0
+}
+
 // A plain model, from the words of the spec. It calls nothing of the castle's.
 
 fn model_steps(tiles: Tiles, a: Room, b: Room) -> Int {
@@ -128,6 +142,14 @@ fn model_working(tiles: Tiles) -> List<Room> {
   found
 }
 
+fn model_comfort(tiles: Tiles) -> Int {
+  lit = model_working(tiles)
+  lit.sum(room => {
+    liked = lit.filter(other => likes(room).has(other) and model_steps(tiles, room, other) == 1)
+    room.comfort + 2 * liked.size
+  })
+}
+
 // All thirty rooms, thrown at the board.
 fn scattered(seed: u32) -> Tiles {
   var spots =
@@ -149,6 +171,7 @@ test "any castle agrees with the model, as it's taken apart" (seed: u32, drops: 
   for room in drops {
     attached = model_attached(tiles)
     expect aboard(castle) == attached and working(castle) == model_working(tiles)
+    expect castle.comfort() == model_comfort(tiles)
     expect castle.weight() == attached.sum(one => one.weight)
     expect castle.lean() == attached.sum(one => one.weight * (tiles[one].spot.column - 4))
     if room == :keep or not attached.has(room) { continue }
