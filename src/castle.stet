@@ -1,5 +1,6 @@
 // The castle: the rooms that are still attached, their weight and balance, and which of them work.
 import ./board { Spot, keep_spot }
+import ./refusals { Refusal }
 import ./rooms { Room, Supply, likes, neighbor_bonus }
 import ./supplies { is_complete, leads_to_sources, receives, trace_working }
 import ./tiles { Tile, Tiles, Trace, are_neighbors, leads_to_keep, trace_attached }
@@ -140,13 +141,6 @@ pub fn Castle.comfort_of(self, room: Room) -> Size {
 }
 
 pub fn Castle.comfort(self) -> Int { Room.all.sum(room => @comfort_of(room)) }
-
-pub table Refusal | message: Str {
-  not_aboard      | "That room has already gone."
-  keep_stays      | "The keep holds the balloon, and stays where it is."
-  square_taken    | "That square is taken."
-  in_midair       | "Nothing would hold it up there."
-}
 
 // Returns the castle that's left when this room is dropped.
 pub fn Castle.without(self, room: Room) -> Castle {

@@ -1,0 +1,12 @@
+// Why a move can't be made, in the words that the player sees.
+
+pub table Refusal | message: Str {
+  not_aboard      | "That room has already gone."
+  keep_stays      | "The keep holds the balloon, and stays where it is."
+  square_taken    | "That square is taken."
+  in_midair       | "Nothing would hold it up there."
+  no_shifts       | "You have no shifts left before this peak."
+  too_heavy       | "The castle is too heavy to clear this peak."
+  lopsided        | "The castle leans too far for this weather."
+  arrived         | "The voyage is over."
+}
