@@ -1,7 +1,7 @@
 // The castle: the rooms that are still attached, their weight and balance, and which of them work.
 import ./board { Spot, keep_spot }
 import ./refusals { Refusal }
-import ./rooms { Room, Supply, likes, neighbor_bonus }
+import ./rooms { Room, Supply, likes, max_cheer, neighbor_bonus }
 import ./supplies { is_complete, leads_to_sources, receives, trace_working }
 import ./tiles { Tile, Tiles, Trace, are_neighbors, leads_to_keep, trace_attached }
 
@@ -48,6 +48,7 @@ fn settle(tiles: Tiles) -> Castle {
 
   attached = trace_attached(tiles)
   left = only(tiles, attached)
+  prove leads_to_keep(left, attached)
   Castle { tiles: left, attached, working: trace_working(left) }
 }
 
@@ -136,8 +137,10 @@ pub fn Castle.comfort_of(self, room: Room) -> Size {
   claim if not (@has(room) and @works(room)) { result == 0 }
   claim if @works(room) { result >= room.comfort }
 
+  tile = @tiles.get(room) else return 0
   if not @works(room) { return 0 }
-  room.comfort + neighbor_bonus * likes(room).count(other => @has_next_door(room, other))
+  liked = likes(room).count(other => @has_next_door(room, other))
+  room.comfort + tile.cheer + neighbor_bonus * liked
 }
 
 pub fn Castle.comfort(self) -> Int { Room.all.sum(room => @comfort_of(room)) }
@@ -192,6 +195,31 @@ pub fn Castle.shifted(self, room: Room, spot: Spot) -> Castle {
   castle = settle(tiles)
   if not castle.has(room) { fail Refusal.in_midair }
   castle
+}
+
+// Returns the castle with a ton off each of the room's neighbors, down to half of what it first
+// weighed.
+pub fn Castle.planed_around(self, room: Room) -> Castle {
+  var tiles = copy @tiles
+  for other, edit tile in tiles {
+    if are_neighbors(@tiles, room, other) and tile.weight > other.weight.ceil_div(2) {
+      tile.weight -= 1
+    }
+  }
+
+  settle(tiles)
+}
+
+// Returns the castle with more cheer in each working neighbor that's a comfort to begin with.
+pub fn Castle.cheered_around(self, room: Room, cheer: u8) -> Castle {
+  var tiles = copy @tiles
+  for other, edit tile in tiles {
+    if @has_next_door(room, other) and other.comfort > 0 {
+      tile.cheer = min(tile.cheer + cheer, max_cheer)
+    }
+  }
+
+  settle(tiles)
 }
 
 // Builds a castle from rows of room names, with a dot for a free square. The last row is the bottom

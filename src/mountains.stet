@@ -57,8 +57,6 @@ pub fn Route.deal(edit rng: random.Rng) -> Route {
   Route.of(mountains) else panic("the usual limits are too close together")
 }
 
-pub fn Weather.allows(self, lean: Int) -> Bool { @least_lean <= lean <= @most_lean }
-
 test "a route has to get lighter all the way" {
   limit = each(99, 100, 101)
   route = Route.of([
@@ -74,9 +72,4 @@ test "any deal has seven cards, with names that fit on them" (seed: u32) {
   mountains = Route.deal(edit rng).mountains
   expect mountains.size == 7 and mountains[0].weather == :calm
   expect mountains.all(mountain => mountain.name.size <= 10)
-}
-
-test "the ends of a weather's range are allowed" {
-  expect Weather.west_wind.allows(-20) and Weather.west_wind.allows(0)
-  expect not Weather.west_wind.allows(-21) and not Weather.west_wind.allows(1)
 }

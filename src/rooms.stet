@@ -62,6 +62,27 @@ pub table likes(room: Room) -> [Room] {
   else      => []
 }
 
+// What a working room can be used for. The first three help only with the next peak, and the last
+// two change the rooms next door for good.
+pub type Use = lift(u8) | steady(u8) | hoist(u8) | plane | cheer(u8)
+
+pub table use_of(room: Room) -> Use? {
+  :boiler   => :lift(8)
+  :dynamo   => :lift(5)
+  :lookout  => :lift(3)
+  :ballast  => :steady(15)
+  :crane    => :hoist(2)
+  :joinery  => :plane
+  :kitchen  => :cheer(1)
+  :theatre  => :cheer(1)
+  :ballroom => :cheer(2)
+  else      => none
+}
+
+// The comfort that a room has gained from the parties next door.
+pub const max_cheer = 4
+pub type Cheer = Int where 0 <= it <= max_cheer
+
 expect Room.all.size == 30
 
 test "every supply has a source, and a room that needs it" {

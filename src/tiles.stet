@@ -1,8 +1,8 @@
 // Rooms laid out on the board, and the search that traces them back to the keep.
 import ./board { Spot }
-import ./rooms { Room, Weight }
+import ./rooms { Cheer, Room, Weight }
 
-pub data Tile { spot: Spot, weight: Weight }
+pub data Tile { spot: Spot, weight: Weight, cheer: Cheer = 0 }
 pub type Tiles = Map<Room, Tile>
 
 // The rooms that a search found, each with its place in the order of finding. A room is found only

@@ -6,23 +6,35 @@ import ./change { Change, tells_every_loss }
 import ./deal
 import ./mountains { Mountain, Route }
 import ./refusals { Refusal }
-import ./rooms { Room }
+import ./rooms { Room, use_of }
 
 pub const shifts_per_peak = 1
+pub const uses_per_peak = 2
 
-pub type Move = drop(Room) | shift(Room, Spot) | cross
+pub type Move = drop(Room) | shift(Room, Spot) | use(Room) | cross
 
 // One move in the log, with the mountain that lay ahead and the castle that the move left.
-pub data Entry { move: Move, mountain: Mountain, castle: Castle, change: Change }
+pub data Entry {
+  move: Move,
+  mountain: Mountain,
+  castle: Castle,
+  change: Change,
+
+  // The rooms that had been used to help with that mountain, and no longer do.
+  help_lost: List<Room>,
+}
 
 pub type Voyage {
   pub readonly route: Route,
   pub readonly castle: Castle,
   pub readonly crossed: Size = 0,
   pub readonly shifts_left: Size = shifts_per_peak,
+  // The rooms that have been used since the last peak.
+  pub readonly used: List<Room> = [],
   pub readonly log: List<Entry> = [],
 }
   claim @crossed <= @route.mountains.size
+  claim @used.size <= uses_per_peak
 
 pub fn Voyage.new(take route: Route, take castle: Castle) -> Voyage { Voyage { route, castle } }
 
@@ -37,10 +49,40 @@ pub fn Voyage.ahead(self) -> Mountain? { copy @route.mountains.get(@crossed) }
 
 pub fn Voyage.has_arrived(self) -> Bool { @crossed == @route.mountains.size }
 
+pub fn Voyage.uses_left(self) -> Size { uses_per_peak - @used.size }
+
+// Whether the room is helping with the next peak. It has to go on working until the castle is over.
+pub fn Voyage.is_helping(self, room: Room) -> Bool {
+  @used.has(room) and @castle.works(room) and use_of(room) is some(:lift(_) | :steady(_))
+}
+
+// The tons that the castle may carry beyond the next mountain's limit.
+pub fn Voyage.lift(self) -> Size {
+  @used.sum(room => if @is_helping(room) and use_of(room) is some(:lift(tons)) { tons } else { 0 })
+}
+
+// How far the castle may lean beyond what the weather allows, either way.
+pub fn Voyage.leeway(self) -> Size {
+  @used.sum(room => if @is_helping(room) and use_of(room) is some(:steady(by)) { by } else { 0 })
+}
+
+pub fn Voyage.max_weight(self, mountain: Mountain) -> Int { mountain.limit + @lift() }
+
+// The least and the most that the castle may lean.
+pub fn Voyage.lean_range(self, mountain: Mountain) -> (Int, Int) {
+  (mountain.weather.least_lean - @leeway(), mountain.weather.most_lean + @leeway())
+}
+
+pub fn Voyage.is_balanced_for(self, mountain: Mountain) -> Bool {
+  (least, most) = @lean_range(mountain)
+  least <= @castle.lean() <= most
+}
+
 pub spec fn Voyage.may_cross(self) -> Bool {
   @route.mountains.get(@crossed) is some(mountain)
-    and @castle.weight() <= mountain.limit
-    and mountain.weather.least_lean <= @castle.lean() <= mountain.weather.most_lean
+    and @castle.weight() <= mountain.limit + @lift()
+    and mountain.weather.least_lean <= @castle.lean() + @leeway()
+    and @castle.lean() - @leeway() <= mountain.weather.most_lean
 }
 
 // Returns the voyage as it would be after the move. The preview is the last entry of that voyage's
@@ -60,6 +102,16 @@ pub fn Voyage.after(self, move: Move) -> Voyage {
     succeeds == (not @has_arrived() and @castle.has(room) and room != :keep)
   }
 
+  claim if succeeds and move is :drop(room) { identical(result.castle, @castle.without(room)) }
+  claim if succeeds and move is :shift(room, spot) {
+    identical(result.castle, @castle.shifted(room, spot))
+  }
+
+  // Only a room that works can be used, and only once before each peak.
+  claim if succeeds and move is :use(room) {
+    @castle.works(room) and not @used.has(room) and result.used.has(room)
+  }
+
   // **The log gains one entry, which tells every loss.**
   claim if succeeds {
     result.log.size == @log.size + 1
@@ -77,23 +129,54 @@ pub fn Voyage.after(self, move: Move) -> Voyage {
       next.castle = @castle.shifted(room, spot)
       next.shifts_left -= 1
     }
+    :use(room) => next.use(room)
     :cross => {
-      if @castle.weight() > mountain.limit { fail Refusal.too_heavy }
-      if not mountain.weather.allows(@castle.lean()) { fail Refusal.lopsided }
+      if @castle.weight() > @max_weight(mountain) { fail Refusal.too_heavy }
+      if not @is_balanced_for(mountain) { fail Refusal.lopsided }
       next.crossed += 1
       next.shifts_left = shifts_per_peak
+      next.used = []
     }
   }
 
   change = Change.between(@castle, next.castle)
-  next.log.push(Entry { move, mountain, castle: next.castle, change })
+  help_lost = @used.filter(room => @is_helping(room) and not next.castle.works(room))
+  next.log.push(Entry { move, mountain, castle: next.castle, change, help_lost })
   next
+}
+
+fn Voyage.use(edit self, room: Room) {
+  if not @castle.has(room) { fail Refusal.not_aboard }
+  use = use_of(room) else fail Refusal.no_use
+  if not @castle.works(room) { fail Refusal.not_working }
+  if @used.has(room) { fail Refusal.used_already }
+  if @uses_left() == 0 { fail Refusal.no_uses }
+
+  match use {
+    :lift(_) | :steady(_) => {}
+    :hoist(shifts) => @shifts_left += shifts
+    :plane => @refit(@castle.planed_around(room))
+    :cheer(cheer) => @refit(@castle.cheered_around(room, cheer))
+  }
+
+  @used.push(room)
+}
+
+fn Voyage.refit(edit self, take castle: Castle) {
+  if castle.tiles == @castle.tiles { fail Refusal.nothing_to_do }
+  @castle = castle
 }
 
 // **You're never stuck.** Every other room can be dropped, and the bare keep clears any mountain.
 pub proof fn bare_keep_crosses(voyage: Voyage) {
   require not voyage.has_arrived() and voyage.castle.tiles.size == 1
   claim voyage.may_cross()
+}
+
+// **No help from a dead room.** With no used room still working, the card's own limits apply.
+pub proof fn only_working_rooms_help(voyage: Voyage) {
+  require every room in voyage.used { not voyage.castle.works(room) }
+  claim voyage.lift() == 0 and voyage.leeway() == 0
 }
 
 // Returns none until the castle has arrived.

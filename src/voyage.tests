@@ -50,6 +50,77 @@ test "the log has each move, its mountain and what it brought down" {
   expect log[1].change.stopped == [:library, :study]
 }
 
+// One peak after another, each of which is a ton lower.
+fn trip(plan: [Str], limit: Limit, weather: Weather = :calm) -> Voyage {
+  cards = List.filled_by(6, i => Mountain { name: "Peak", limit: limit - i, weather })
+  Voyage(Route.of(cards) else panic("the limits rise"), Castle.from_plan(plan))
+}
+
+test "the ends of a weather's range are allowed, and no more" {
+  expect trip([". . keep stairs study"], 50, :west_wind).after(:drop(:stairs)).after(:cross).crossed
+    == 1
+  expect trip([". keep stairs"], 50, :west_wind).after(:cross) fails :lopsided
+  expect trip(["stairs keep ."], 50, :east_wind).after(:cross) fails :lopsided
+  expect trip([". keep music"], 50, :gorge).after(:cross).crossed == 1
+  expect trip(["music keep ."], 50, :gorge).after(:cross).crossed == 1
+  expect trip([". keep cellar"], 50, :gorge).after(:cross) fails :lopsided
+}
+
+test "the boiler lifts eight tons over the next peak only" {
+  stoked = trip(["cistern keep boiler"], 30).after(:use(:boiler))
+  expect stoked.lift() == 8 and stoked.after(:cross).lift() == 0
+}
+
+test "lift carries the castle over the limit, but is lost with the boiler's water" {
+  plan: [Str] = [". ballroom .", "cistern keep boiler"]
+  expect trip(plan, 34).after(:use(:boiler)).after(:cross) fails :too_heavy
+  stoked = trip(plan, 35).after(:use(:boiler))
+  expect stoked.after(:cross).crossed == 1
+
+  dry = stoked.after(:drop(:cistern))
+  expect dry.lift() == 0 and dry.log.last()?.help_lost == [:boiler]
+}
+
+test "the ballast widens the balance, while it's aboard" {
+  steadied = trip(["ballast keep ballroom"], 50, :west_wind).after(:use(:ballast))
+  expect steadied.lean_range(steadied.route.mountains[0]) == (-35, 15)
+  expect steadied.after(:cross).crossed == 1
+  expect steadied.after(:drop(:ballast)).leeway() == 0
+}
+
+test "the crane gives two more shifts" {
+  expect trip(["mill keep crane"], 50).after(:use(:crane)).shifts_left == 3
+}
+
+test "the joinery planes its neighbors, down to half their weight" {
+  var voyage = trip([". joinery study", "mill keep ."], 50).after(:use(:joinery))
+  expect voyage.castle.weight() == 24 - 2 and voyage.castle.lean() == -6 + 2
+  for _ in 0..4 { voyage = voyage.after(:cross).after(:use(:joinery)) }
+  expect voyage.castle.tiles[:keep].weight == 5 and voyage.castle.tiles[:study].weight == 2
+  expect voyage.after(:cross).after(:use(:joinery)) fails :nothing_to_do
+}
+
+test "a ball cheers the comforts that work next door, up to a point" {
+  plan: [Str] = [". mill .", "baths ballroom study", ". keep larder"]
+  once = trip(plan, 90).after(:use(:ballroom))
+  expect once.log[0].change.brightened == [:keep, :study] and once.log[0].change.comfort_lost == -4
+
+  twice = once.after(:cross).after(:use(:ballroom))
+  expect twice.after(:cross).after(:use(:ballroom)) fails :nothing_to_do
+
+  // The cheer outlasts the ballroom.
+  expect twice.after(:drop(:ballroom)).castle.comfort() == 2 + 4
+}
+
+test "two working rooms can be used before a peak, once each" {
+  voyage = trip(["lookout ballast crane", "boiler keep mill"], 90)
+  expect voyage.after(:use(:keep)) fails :no_use
+  expect voyage.after(:use(:dynamo)) fails :not_aboard
+  expect voyage.after(:use(:boiler)) fails :not_working
+  expect voyage.after(:use(:crane)).after(:use(:crane)) fails :used_already
+  expect voyage.after(:use(:crane)).after(:use(:lookout)).after(:use(:ballast)) fails :no_uses
+}
+
 test "whatever has been played, dropping rooms gets there" (seed: u8, moves: List<Move>) {
   var voyage = Voyage.deal(seed)
   for move in moves {
