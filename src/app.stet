@@ -23,6 +23,11 @@ pub fn App.new(seed: u32) -> App {
 
 pub fn App.selected(self) -> Room? { @voyage.castle.room_at(@cursor) }
 
+// The voyage as it would be after dropping the chosen room, if that can be done.
+pub fn App.preview(self) -> Voyage? {
+  @voyage.after(:drop(try @selected())) catch _ { none }
+}
+
 pub fn App.move_cursor(edit self, right: i8, down: i8) {
   @notice = ""
   if @cursor.moved(right, down) is some(spot) { @cursor = spot }

@@ -30,6 +30,26 @@ fn face_of(castle: Castle, room: Room) -> Face {
   Face { title: room.title, detail, style: palette.tile(room) }
 }
 
+// What a tile shows while a move that would leave `next` is being previewed.
+fn previewed_face(castle: Castle, next: Castle, room: Room) -> Face {
+  if not next.has(room) {
+    return Face { title: room.title, detail: "▼ falls", style: palette.falling_tile }
+  }
+
+  if castle.works(room) and not next.works(room) {
+    return Face { title: room.title, detail: "✗ stops", style: palette.stopping_tile }
+  }
+
+  face = face_of(next, room)
+  (before, after) = (castle.comfort_of(room), next.comfort_of(room))
+  if before == after { return face }
+  Face {
+    ..face,
+    detail: spread("", "{before}→{after}♥"),
+    style: Style { ..face.style, bold: true },
+  }
+}
+
 // Puts one text at each end of a tile's row.
 fn spread(left: Str, right: Str) -> Text {
   left.pad_end(max(tile_width - right.char_count(), 0)) + right
@@ -73,11 +93,16 @@ fn draw_masonry(edit frame: Frame, grid: Grid, castle: Castle, spot: Spot) {
   }
 }
 
-pub fn draw_castle(edit frame: Frame, grid: Grid, castle: Castle, cursor: Spot) {
+// Draws the castle as it is, and marks each room that would be different in `next`.
+pub fn draw_castle(edit frame: Frame, grid: Grid, castle: Castle, next: Castle, cursor: Spot) {
   for _, tile in castle.tiles { draw_masonry(edit frame, grid, castle, tile.spot) }
   for room, tile in castle.tiles {
-    var face = face_of(castle, room)
-    if tile.spot == cursor { face.style = palette.cursor }
+    face = if tile.spot == cursor {
+      Face { ..face_of(castle, room), style: palette.cursor }
+    } else {
+      previewed_face(castle, next, room)
+    }
+
     (column, row) = grid.corner(tile.spot)
     draw_tile(edit frame, column, row, grid.tile_height, face)
   }

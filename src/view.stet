@@ -4,6 +4,7 @@ import extra/tui { Frame, Key }
 import ./app { App }
 import ./castle_art { Grid }
 import ./palette
+import ./panel
 
 // The game is drawn at this width, in the middle of the terminal.
 const width = 80
@@ -43,7 +44,8 @@ fn draw(edit frame: Frame, app: App) {
 
   left = (frame.columns - width) / 2
   grid = Grid { left, top: 4, tile_height: 2 }
-  castle_art.draw_castle(edit frame, grid, app.voyage.castle, app.cursor)
-  frame.put(left + 1, 17, app.notice, palette.bad)
+  next = app.preview() else copy app.voyage
+  castle_art.draw_castle(edit frame, grid, app.voyage.castle, next.castle, app.cursor)
+  panel.draw_panel(edit frame, left + 1, 17, width - 2, app)
   frame.put(left + 1, 23, "arrows choose  d drop  q quit", palette.faint)
 }

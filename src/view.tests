@@ -16,7 +16,7 @@ test "the castle shows all thirty rooms" {
 
 test "the cursor starts on the ballroom, and d throws it overboard" {
   expect ui.highlighted_text(frame_after("")).starts_with("Ballroom")
-  expect not screen_after("d").contains("Ballroom")
+  expect not screen_after("d").contains("█Ballroom")
   expect screen_after("dd").contains("There's no room there.")
 }
 
@@ -24,6 +24,29 @@ test "arrows and hjkl move the cursor, which stops at the edges" {
   expect screen_after("\x1b[A\x1b[C\x1b[Cd") == screen_after("klld")
   expect screen_after("\x1b[B\x1b[Dd") == screen_after("jhd")
   expect ui.highlighted_text(frame_after("hhhhhhhhhjjjjjllll")).starts_with("Keep")
+}
+
+// The screen's words, however they're wrapped.
+fn words_after(keys: Str) -> Text {
+  screen_after(keys).replace("\n", " ").words().list().join(" ")
+}
+
+test "the chosen room says what it needs, where that comes from and what it likes" {
+  expect words_after("").contains("Needs ϟ power (Dynamo) and ♣ food (Kitchen).")
+  expect words_after("").contains("+2♥ beside: Music, Stairs, Gallery ✓, Cellar.")
+  expect words_after("l").contains("Sends ϟ power 4 steps.")
+  expect words_after("ldh").contains("Needs ϟ power (has none)")
+}
+
+test "a drop is previewed on the tiles and in words, which the log then repeats" {
+  losses = "Throw the Theatre overboard: -21t, -95♥. Cut off: Mill, Pump, Music. "
+    + "No water: Boiler, Baths. No heat: Dynamo, Kitchen, Parlour, Bedroom. "
+    + "No power: Crane, Joinery, Ballroom, Gallery, Library, Study. No food: Dining, Nursery."
+
+  expect words_after("hhh").contains("d {losses}")
+  expect screen_after("hhh").count("▼ falls") == 3 and screen_after("hhh").count("✗ stops") == 14
+  expect screen_after("h").contains("17→15♥")
+  expect words_after("hhhd").contains("Log: {losses}")
 }
 
 test "a terminal that's too small says so" {

@@ -1,0 +1,86 @@
+// The text under the castle: the chosen room, and a preview of each thing that can be done with it.
+import extra/tui { Frame, Run, Style }
+import ./app { App }
+import ./castle { Castle }
+import ./palette
+import ./rooms { Room, Supply, likes, neighbor_bonus }
+import ./story
+import ./voyage { Entry }
+
+pub const height = 6
+
+// When there isn't space for every paragraph, those with the lowest `rank` get it.
+data Paragraph { rank: Int, runs: List<Run> }
+
+fn run(text: Str, style: Style = palette.plain) -> Run { Run { text, style } }
+
+pub fn told(entry: Entry) -> List<Run> {
+  story.tell(entry).map(sentence => run("{sentence.text} ", palette.tone(sentence.tone)))
+}
+
+fn offer(key: Str, entry: Entry) -> List<Run> { [run(key, palette.key), run(" ")] + told(entry) }
+
+fn supply_run(supply: Supply) -> Run {
+  run("{palette.supply_mark(supply)} {supply.name}", palette.ink(palette.supply_color(supply)))
+}
+
+fn describe(castle: Castle, room: Room) -> List<Run> {
+  var runs: List<Run> = [run("{room.title}. ", palette.strong)]
+  for i, supply in room.needs {
+    givers = Room.all.filter(giver => giver.gives == supply and castle.supplies(giver, room))
+    runs += [run(if i == 0 { "Needs " } else { "and " }), supply_run(supply)]
+    runs.push(
+      if givers.is_empty() {
+        run(" (has none)", palette.bad)
+      } else {
+        run(" ({story.names(givers)})")
+      }
+    )
+    runs.push(run(if i + 1 == room.needs.size { ". " } else { " " }))
+  }
+
+  if room.gives is some(supply) {
+    runs += [run("Sends "), supply_run(supply), run(" {room.reach} steps. ")]
+  }
+
+  liked = likes(room).filter(other => castle.has(other))
+  if not liked.is_empty() {
+    ticked =
+      liked.map(other => "{other.title}{if castle.has_next_door(room, other) { " ✓" } else { "" }}")
+    runs.push(run("+{neighbor_bonus}♥ beside: {ticked.join(", ")}. "))
+  }
+
+  if room == :keep { runs.push(run("Anything cut off from it falls.")) }
+  runs
+}
+
+fn paragraphs(app: App) -> List<Paragraph> {
+  var out = List<Paragraph>()
+  if app.selected() is some(room) {
+    out.push(Paragraph { rank: 2, runs: describe(app.voyage.castle, room) })
+  }
+
+  if app.preview() is some(next) and next.log.last() is some(entry) {
+    out.push(Paragraph { rank: 0, runs: offer("d", entry) })
+  }
+
+  if not app.notice.is_empty() {
+    out.push(Paragraph { rank: 1, runs: [run(app.notice, palette.bad)] })
+  } else if app.voyage.log.last() is some(entry) {
+    out.push(Paragraph {
+      rank: 4,
+      runs: [run("Log: {story.as_text(story.tell(entry))}", palette.faint)],
+    })
+  }
+
+  out
+}
+
+pub fn draw_panel(edit frame: Frame, left: Int, top: Int, width: Size, app: App) {
+  var wrapped = paragraphs(app).map(paragraph => (paragraph.rank, tui.wrap(paragraph.runs, width)))
+  while wrapped.sum(((_, rows)) => rows.size) > height and wrapped.size > 1 {
+    wrapped.remove(wrapped.find_max_by(((rank, _)) => rank) else panic("it isn't empty"))
+  }
+
+  for i, row in wrapped.flat_map(((_, rows)) => copy rows) { frame.put_row(left, top + i, row) }
+}
