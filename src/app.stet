@@ -38,6 +38,13 @@ pub fn App.drop(edit self) {
   @play(:drop(room))
 }
 
+pub fn App.can_cross(self) -> Bool {
+  _ = @voyage.after(:cross) catch _ { return false }
+  true
+}
+
+pub fn App.cross(edit self) { @play(:cross) }
+
 const no_room = "There's no room there."
 
 fn App.refuse(edit self, why: Str) { @notice = why }

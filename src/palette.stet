@@ -18,6 +18,21 @@ pub const roof = ink(131)
 pub const wall = ink(240)
 pub const battlement = ink(245)
 
+pub const rock = ink(66)
+pub const comfort = ink(183)
+
+pub const card = Style { color: :numbered(253), background: :numbered(237) }
+
+pub const next_card = Style {
+  color: :numbered(221),
+  background: :numbered(16),
+  bold: true,
+  reverse: true,
+}
+
+pub const level = Style { color: :numbered(231), background: :numbered(236) }
+pub const safe_level = Style { ..level, background: :numbered(28) }
+
 pub table supply_mark(supply: Supply) -> Str {
   :water => "≈"
   :heat  => "▲"

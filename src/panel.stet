@@ -55,6 +55,10 @@ fn describe(castle: Castle, room: Room) -> List<Run> {
 }
 
 fn paragraphs(app: App) -> List<Paragraph> {
+  if app.voyage.score() is some(score) {
+    return [Paragraph { rank: 0, runs: [run(story.arrival(score), palette.strong)] }]
+  }
+
   var out = List<Paragraph>()
   if app.selected() is some(room) {
     out.push(Paragraph { rank: 2, runs: describe(app.voyage.castle, room) })

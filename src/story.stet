@@ -7,10 +7,6 @@ pub data Sentence { text: Text, tone: Tone }
 
 pub fn names(rooms: [Room]) -> Text { rooms.map(room => Text(room.title)).join(", ") }
 
-pub fn lean_words(lean: Int) -> Text {
-  if lean == 0 { "level" } else { "{lean.abs()} {if lean < 0 { "left" } else { "right" }}" }
-}
-
 table use_words(room: Room) -> Str {
   :boiler   => "Stoke the Boiler"
   :dynamo   => "Race the Dynamo"

@@ -2,6 +2,9 @@
 import extra/term_ui as ui
 import extra/tui { Frame, Key }
 import ./app { App }
+import ./balloon
+import ./board
+import ./cards
 import ./castle_art { Grid }
 import ./palette
 import ./panel
@@ -29,6 +32,7 @@ fn press(edit app: App, key: Key) {
     :up | :char('k') => app.move_cursor(0, -1)
     :down | :char('j') => app.move_cursor(0, 1)
     :char('d') => app.drop()
+    :char('c') => app.cross()
     :char('q') => ui.quit()
     else => {}
   }
@@ -42,10 +46,41 @@ fn draw(edit frame: Frame, app: App) {
     return
   }
 
-  left = (frame.columns - width) / 2
-  grid = Grid { left, top: 4, tile_height: 2 }
+  // A taller terminal gets taller rooms, a rounder balloon and higher mountains.
+  var spare = frame.rows - least_height
+  tile_height = if spare >= 10 { 3 } else { 2 }
+  spare -= board.rows * (tile_height - 2)
+  outline = if spare >= 3 { balloon.round_outline } else { balloon.flat_outline }
+  spare -= outline.size - balloon.flat_outline.size
+  picture_rows = 1 + min(spare, 3)
+  spare -= picture_rows - 1
+
+  (left, top) = ((frame.columns - width) / 2, spare / 2)
+  grid = Grid { left, top: top + picture_rows + 3, tile_height }
+  balloon_top = grid.top + board.rows * tile_height
+  panel_top = balloon_top + outline.size
+
   next = app.preview() else copy app.voyage
+  cards.draw_cards(edit frame, left + 2, top, picture_rows, app.voyage)
   castle_art.draw_castle(edit frame, grid, app.voyage.castle, next.castle, app.cursor)
-  panel.draw_panel(edit frame, left + 1, 17, width - 2, app)
-  frame.put(left + 1, 23, "arrows choose  d drop  q quit", palette.faint)
+  balloon.draw_balloon(edit frame, left, balloon_top, outline, app.voyage, next)
+  panel.draw_panel(edit frame, left + 1, panel_top, width - 2, app)
+  draw_keys(edit frame, left + 1, panel_top + panel.height, app)
+}
+
+fn draw_keys(edit frame: Frame, left: Int, row: Int, app: App) {
+  frame.put(left, row, "", palette.plain)
+  for (key, label) in keys(app) {
+    frame.append(key, palette.key)
+    can_cross = key == "c" and app.can_cross()
+    frame.append(
+      " {label}{if can_cross { " now!" } else { "" }}  ",
+      if can_cross { palette.good } else { palette.faint },
+    )
+  }
+}
+
+fn keys(app: App) -> List<(Text, Text)> {
+  if app.voyage.has_arrived() { return [("q", "quit")] }
+  [("d", "drop"), ("c", "cross"), ("q", "quit")]
 }

@@ -10,12 +10,17 @@ fn frame_after(keys: Str, size: (Size, Size) = (80, 24)) -> Frame {
 // Returns the text on the screen after these keys are typed.
 fn screen_after(keys: Str) -> Text { frame_after(keys).text() }
 
+// The next mountain's card, and then the room under the cursor.
+fn highlighted_after(keys: Str) -> List<Text> {
+  ui.highlighted_text(frame_after(keys)).lines().map(line => Text(line))
+}
+
 test "the castle shows all thirty rooms" {
   expect rooms.Room.all.all(room => screen_after("").contains(room.title))
 }
 
 test "the cursor starts on the ballroom, and d throws it overboard" {
-  expect ui.highlighted_text(frame_after("")).starts_with("Ballroom")
+  expect highlighted_after("") == ["Molehill", "148t  ◄20►", "Ballroom", "18t  17♥"]
   expect not screen_after("d").contains("█Ballroom")
   expect screen_after("dd").contains("There's no room there.")
 }
@@ -23,7 +28,7 @@ test "the cursor starts on the ballroom, and d throws it overboard" {
 test "arrows and hjkl move the cursor, which stops at the edges" {
   expect screen_after("\x1b[A\x1b[C\x1b[Cd") == screen_after("klld")
   expect screen_after("\x1b[B\x1b[Dd") == screen_after("jhd")
-  expect ui.highlighted_text(frame_after("hhhhhhhhhjjjjjllll")).starts_with("Keep")
+  expect highlighted_after("hhhhhhhhhjjjjjllll")[2] == "Keep"
 }
 
 // The screen's words, however they're wrapped.
@@ -47,6 +52,32 @@ test "a drop is previewed on the tiles and in words, which the log then repeats"
   expect screen_after("hhh").count("▼ falls") == 3 and screen_after("hhh").count("✗ stops") == 14
   expect screen_after("h").contains("17→15♥")
   expect words_after("hhhd").contains("Log: {losses}")
+}
+
+test "the load, the lean and the comfort are shown, with what the drop would make of them" {
+  words = words_after("h")
+  expect words.contains("Load 166t → 160t") and words.contains("max 148t, 18t over")
+  expect words.contains("Lean ◄9 → 3►") and words.contains("calm: ◄20 to 20►")
+  expect words.contains("Comfort 128♥ → 120♥")
+  expect words_after("hhh").contains("Lean ◄9 → 75►!")
+}
+
+test "c crosses once the castle is light enough" {
+  expect screen_after("c").contains("too heavy") and not screen_after("").contains("cross now!")
+  expect screen_after("d").contains("cross now!")
+  expect screen_after("dc").contains("✓ crossed") and highlighted_after("dc")[0] == "Tea Cosy"
+}
+
+// Drops the three rooms that touch the keep, and so everything else.
+const bare_keep = "jdkldjld"
+
+test "the score is shown on arrival" {
+  expect screen_after("{bare_keep}ccccccc").contains("You arrive with 2 comfort.")
+}
+
+test "the whole game fits on any terminal that's large enough" {
+  text = frame_after("", (each(80, 133), each(24..45))).text()
+  expect text.contains("Sky Spike") and text.contains("Larder") and text.contains("q quit")
 }
 
 test "a terminal that's too small says so" {

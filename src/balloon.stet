@@ -1,0 +1,132 @@
+// Draws the balloon, with the load on its left, a spirit level across it and the lean on its right.
+import extra/tui { Frame, Style }
+import ./cards { lean_mark }
+import ./mountains { Mountain }
+import ./palette
+import ./voyage { Voyage }
+
+pub const flat_outline: [Str] = [
+  "    ▄▄▄▄█████████████████▄▄▄▄    ",
+  "▄███████████████████████████████▄",
+  " ▀▀▀█████████████████████████▀▀▀ ",
+]
+
+pub const round_outline: [Str] = [
+  "     ▄▄▄█████████████████▄▄▄     ",
+  "▄███████████████████████████████▄",
+  "▀███████████████████████████████▀",
+  "   ▀▀███████████████████████▀▀   ",
+  "         ▀▀▀█████████▀▀▀         ",
+]
+
+const balloon_column = 23
+const lean_column = 58
+
+// The level has this many cells on each side of its middle, and each stands for this much lean.
+const level_reach = 14
+const lean_per_cell = 3
+
+// The weather's range ends on a cell of its own, so a lean that's just too far never looks safe.
+// One that's off the scale shows in the last cell.
+fn level_cell(lean: Int, least: Int, most: Int) -> Int {
+  safe = min(max(lean, least), most)
+  cells = safe.abs().ceil_div(lean_per_cell) + (lean - safe).abs().ceil_div(lean_per_cell)
+  lean.sign() * min(cells, level_reach)
+}
+
+expect level_cell(20, -20, 20) == 7 and level_cell(21, -20, 20) == 8
+expect level_cell(-1, 0, 20) == -1 and level_cell(-500, 0, 20) == -level_reach
+
+fn draw_level(
+  edit frame: Frame,
+  middle: Int,
+  row: Int,
+  voyage: Voyage,
+  next: Voyage,
+  peak: Mountain,
+) {
+  (least, most) = voyage.lean_range(peak)
+  for cell in -level_reach..=level_reach {
+    is_safe = level_cell(least, least, most) <= cell <= level_cell(most, least, most)
+    mark = if cell == level_cell(voyage.castle.lean(), least, most) {
+      "●"
+    } else if cell == level_cell(next.castle.lean(), least, most) {
+      "○"
+    } else if cell == 0 {
+      "┼"
+    } else if is_safe {
+      "─"
+    } else {
+      "·"
+    }
+
+    frame.put(middle + cell, row, mark, if is_safe { palette.safe_level } else { palette.level })
+  }
+}
+
+// Writes a figure, and what the previewed move would make of it if that's different.
+fn put_figure(
+  edit frame: Frame,
+  column: Int,
+  row: Int,
+  label: Str,
+  now: (Text, Style),
+  next: (Text, Style),
+) {
+  frame.put(column, row, "{label} ", palette.faint)
+  frame.append(now.0, Style { ..now.1, bold: true })
+  if next.0 != now.0 {
+    frame.append(" → ", palette.faint)
+    frame.append(next.0, next.1)
+  }
+}
+
+fn judged(is_fine: Bool) -> Style {
+  if is_fine { palette.good } else { palette.bad }
+}
+
+fn load(voyage: Voyage, peak: Mountain) -> (Text, Style) {
+  ("{voyage.castle.weight()}t", judged(voyage.castle.weight() <= voyage.max_weight(peak)))
+}
+
+fn lean(voyage: Voyage, peak: Mountain) -> (Text, Style) {
+  is_fine = voyage.is_balanced_for(peak)
+  ("{lean_mark(voyage.castle.lean())}{if is_fine { "" } else { "!" }}", judged(is_fine))
+}
+
+fn comfort(voyage: Voyage) -> (Text, Style) { ("{voyage.castle.comfort()}♥", palette.comfort) }
+
+// `next` is the voyage after the move that's being previewed.
+pub fn draw_balloon(
+  edit frame: Frame,
+  left: Int,
+  top: Int,
+  outline: [Str],
+  voyage: Voyage,
+  next: Voyage,
+) {
+  for row, line in outline {
+    for i, cell in line.char_list() {
+      frame.put(
+        left + balloon_column + i,
+        top + row,
+        "{cell}",
+        palette.ink(if i / 3 % 2 == 1 { 160 } else { 230 }),
+      )
+    }
+  }
+
+  put_figure(edit frame, left + 1, top + 2, "Comfort", comfort(voyage), comfort(next))
+  peak = voyage.ahead() else return
+
+  put_figure(edit frame, left + 1, top, "Load", load(voyage, peak), load(next, peak))
+  excess = voyage.castle.weight() - voyage.max_weight(peak)
+  frame.put(left + 1, top + 1, "max {voyage.max_weight(peak)}t", palette.faint)
+  if excess > 0 { frame.append(", {excess}t over", palette.bad) }
+
+  draw_level(edit frame, left + balloon_column + 16, top + 1, voyage, next, peak)
+  put_figure(edit frame, left + lean_column, top, "Lean", lean(voyage, peak), lean(next, peak))
+  (least, most) = voyage.lean_range(peak)
+  range = "{peak.weather.title}: {lean_mark(least)} to {lean_mark(most)}"
+  frame.put(left + lean_column, top + 1, range, palette.faint)
+}
