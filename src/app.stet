@@ -1,5 +1,6 @@
 // What the player is doing with the voyage. This module knows nothing about the screen.
 import ./board { Spot, keep_spot }
+import ./refusals { Refusal }
 import ./rooms { Room }
 import ./voyage { Move, Voyage }
 
@@ -7,6 +8,9 @@ pub type App {
   pub readonly seed: u32,
   pub readonly voyage: Voyage,
   pub readonly cursor: Spot = keep_spot,
+
+  // The room that's being shifted. It stays where it is until it's put down.
+  pub readonly carried: Room? = none,
 
   // Why the last key did nothing, if it was refused.
   pub readonly notice: Text = "",
@@ -23,9 +27,14 @@ pub fn App.new(seed: u32) -> App {
 
 pub fn App.selected(self) -> Room? { @voyage.castle.room_at(@cursor) }
 
-// The voyage as it would be after dropping the chosen room, if that can be done.
+// The move that the screen is previewing.
+pub fn App.pending(self) -> Move? {
+  if @carried is some(room) { :shift(room, @cursor) } else { :drop(try @selected()) }
+}
+
+// The voyage as it would be after the pending move, if that can be made.
 pub fn App.preview(self) -> Voyage? {
-  @voyage.after(:drop(try @selected())) catch _ { none }
+  @voyage.after(try @pending()) catch _ { none }
 }
 
 pub fn App.move_cursor(edit self, right: i8, down: i8) {
@@ -33,9 +42,28 @@ pub fn App.move_cursor(edit self, right: i8, down: i8) {
   if @cursor.moved(right, down) is some(spot) { @cursor = spot }
 }
 
-pub fn App.drop(edit self) {
+// Drops the chosen room, or puts down the one that's being carried.
+pub fn App.confirm(edit self) {
+  // **What you see is what you get.**
+  claim identical(@voyage, (old self).preview() else old @voyage)
+
+  move = @pending() else return @refuse(no_room)
+  @play(move)
+}
+
+pub fn App.pick_up(edit self) {
   room = @selected() else return @refuse(no_room)
-  @play(:drop(room))
+  if @voyage.has_arrived() { return @refuse(Refusal.arrived.message) }
+  if room == :keep { return @refuse(Refusal.keep_stays.message) }
+  if @voyage.shifts_left == 0 { return @refuse(Refusal.no_shifts.message) }
+  @carried = room
+  @notice = ""
+}
+
+pub fn App.put_back(edit self) {
+  if @carried is some(room) { @cursor = @voyage.castle.tiles[room].spot }
+  @carried = none
+  @notice = ""
 }
 
 pub fn App.can_cross(self) -> Bool {
@@ -51,5 +79,6 @@ fn App.refuse(edit self, why: Str) { @notice = why }
 
 fn App.play(edit self, move: Move) {
   @voyage = @voyage.after(move) catch refusal { return @refuse(refusal.message) }
+  @carried = none
   @notice = ""
 }

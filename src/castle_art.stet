@@ -94,21 +94,35 @@ fn draw_masonry(edit frame: Frame, grid: Grid, castle: Castle, spot: Spot) {
 }
 
 // Draws the castle as it is, and marks each room that would be different in `next`.
-pub fn draw_castle(edit frame: Frame, grid: Grid, castle: Castle, next: Castle, cursor: Spot) {
+pub fn draw_castle(
+  edit frame: Frame,
+  grid: Grid,
+  castle: Castle,
+  next: Castle,
+  cursor: Spot,
+  carried: Room?,
+) {
   for _, tile in castle.tiles { draw_masonry(edit frame, grid, castle, tile.spot) }
   for room, tile in castle.tiles {
-    face = if tile.spot == cursor {
-      Face { ..face_of(castle, room), style: palette.cursor }
+    var face = if room == carried {
+      Face { title: room.title, detail: "moving", style: palette.idle_tile }
+    } else if tile.spot == cursor {
+      face_of(castle, room)
     } else {
       previewed_face(castle, next, room)
     }
 
+    if tile.spot == cursor { face.style = palette.cursor }
     (column, row) = grid.corner(tile.spot)
     draw_tile(edit frame, column, row, grid.tile_height, face)
   }
 
-  if castle.room_at(cursor) is none {
-    (column, row) = grid.corner(cursor)
+  if castle.room_at(cursor) is not none { return }
+  (column, row) = grid.corner(cursor)
+  if next.room_at(cursor) is some(room) {
+    face = Face { ..previewed_face(castle, next, room), style: palette.cursor }
+    draw_tile(edit frame, column, row, grid.tile_height, face)
+  } else {
     frame.put(column, row, "┌      ┐", palette.strong)
     frame.put(column, row + grid.tile_height - 1, "└      ┘", palette.strong)
   }

@@ -40,7 +40,11 @@ fn describe(castle: Castle, room: Room) -> List<Run> {
   }
 
   if room.gives is some(supply) {
-    runs += [run("Sends "), supply_run(supply), run(" {room.reach} steps. ")]
+    runs += [
+      run(if castle.works(room) { "Sends " } else { "Would send " }),
+      supply_run(supply),
+      run(" {room.reach} steps. "),
+    ]
   }
 
   liked = likes(room).filter(other => castle.has(other))
@@ -60,12 +64,24 @@ fn paragraphs(app: App) -> List<Paragraph> {
   }
 
   var out = List<Paragraph>()
-  if app.selected() is some(room) {
+  next = app.preview()
+  if app.carried is some(room) {
+    out.push(Paragraph { rank: 2, runs: describe((next else app.voyage).castle, room) })
+    if next is none and app.notice.is_empty() {
+      out.push(Paragraph {
+        rank: 0,
+        runs: [run("Carry it to a free square that touches the castle.")],
+      })
+    }
+  } else if app.selected() is some(room) {
     out.push(Paragraph { rank: 2, runs: describe(app.voyage.castle, room) })
   }
 
-  if app.preview() is some(next) and next.log.last() is some(entry) {
-    out.push(Paragraph { rank: 0, runs: offer("d", entry) })
+  if next is some(after) and after.log.last() is some(entry) {
+    out.push(Paragraph {
+      rank: 0,
+      runs: offer(if entry.move is :drop(_) { "d" } else { "s" }, entry),
+    })
   }
 
   if not app.notice.is_empty() {

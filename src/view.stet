@@ -31,9 +31,28 @@ fn press(edit app: App, key: Key) {
     :right | :char('l') => app.move_cursor(1, 0)
     :up | :char('k') => app.move_cursor(0, -1)
     :down | :char('j') => app.move_cursor(0, 1)
-    :char('d') => app.drop()
-    :char('c') => app.cross()
     :char('q') => ui.quit()
+    else => if app.carried is none {
+      press_to_choose(edit app, key)
+    } else {
+      press_to_shift(edit app, key)
+    }
+  }
+}
+
+fn press_to_choose(edit app: App, key: Key) {
+  match key {
+    :char('d') => app.confirm()
+    :char('s') => app.pick_up()
+    :char('c') => app.cross()
+    else => {}
+  }
+}
+
+fn press_to_shift(edit app: App, key: Key) {
+  match key {
+    :enter | :char('s' | ' ') => app.confirm()
+    :escape => app.put_back()
     else => {}
   }
 }
@@ -62,7 +81,7 @@ fn draw(edit frame: Frame, app: App) {
 
   next = app.preview() else copy app.voyage
   cards.draw_cards(edit frame, left + 2, top, picture_rows, app.voyage)
-  castle_art.draw_castle(edit frame, grid, app.voyage.castle, next.castle, app.cursor)
+  castle_art.draw_castle(edit frame, grid, app.voyage.castle, next.castle, app.cursor, app.carried)
   balloon.draw_balloon(edit frame, left, balloon_top, outline, app.voyage, next)
   panel.draw_panel(edit frame, left + 1, panel_top, width - 2, app)
   draw_keys(edit frame, left + 1, panel_top + panel.height, app)
@@ -82,5 +101,9 @@ fn draw_keys(edit frame: Frame, left: Int, row: Int, app: App) {
 
 fn keys(app: App) -> List<(Text, Text)> {
   if app.voyage.has_arrived() { return [("q", "quit")] }
-  [("d", "drop"), ("c", "cross"), ("q", "quit")]
+  if app.carried is not none {
+    return [("arrows", "carry it"), ("s", "put it down"), ("Esc", "put it back")]
+  }
+
+  [("d", "drop"), ("s", "shift"), ("c", "cross"), ("q", "quit")]
 }

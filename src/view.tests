@@ -68,6 +68,28 @@ test "c crosses once the castle is light enough" {
   expect screen_after("dc").contains("✓ crossed") and highlighted_after("dc")[0] == "Tea Cosy"
 }
 
+// Picks up the Pump, from halfway up the left tower, and carries it to the square on its right.
+const carry_pump = "hhhksl"
+
+test "a shift is previewed as it's carried, and made with s or Enter" {
+  losses = "Shift the Pump: -10t, -95♥. Cut off: Mill, Music. No water: Boiler, Baths."
+  expect words_after(carry_pump).contains("s {losses}")
+  expect screen_after(carry_pump).contains("1 shift left")
+  done = words_after(carry_pump + each("s", "\r"))
+  expect done.contains("Log: {losses}") and done.contains("0 shifts left")
+}
+
+test "Esc puts a carried room back, and other keys don't act on the castle meanwhile" {
+  expect screen_after("{carry_pump}dc\x1b") == screen_after("hhhk")
+}
+
+test "a shift that can't be made says why" {
+  expect screen_after("{carry_pump}ks").contains("Nothing would hold it up there.")
+  expect screen_after("{carry_pump}ls").contains("That square is taken.")
+  expect screen_after("{carry_pump}ss").contains("You have no shifts left")
+  expect screen_after("jls").contains("The keep holds the balloon")
+}
+
 // Drops the three rooms that touch the keep, and so everything else.
 const bare_keep = "jdkldjld"
 
