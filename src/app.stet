@@ -66,9 +66,9 @@ pub fn App.put_back(edit self) {
   @notice = ""
 }
 
-pub fn App.can_cross(self) -> Bool {
-  _ = @voyage.after(:cross) catch _ { return false }
-  true
+pub fn App.use(edit self) {
+  room = @selected() else return @refuse(no_room)
+  @play(:use(room))
 }
 
 pub fn App.cross(edit self) { @play(:cross) }

@@ -129,10 +129,7 @@ pub fn draw_balloon(
   (least, most) = voyage.lean_range(peak)
   range = "{peak.weather.title}: {lean_mark(least)} to {lean_mark(most)}"
   frame.put(left + lean_column, top + 1, range, palette.faint)
-  frame.put(
-    left + lean_column,
-    top + 2,
-    "{voyage.shifts_left.with_noun("shift", "shifts")} left",
-    palette.plain,
-  )
+  (shifts, uses) =
+    (voyage.shifts_left.with_noun("shift", "shifts"), voyage.uses_left().with_noun("use", "uses"))
+  frame.put(left + lean_column, top + 2, "{shifts}, {uses} left", palette.plain)
 }

@@ -1,9 +1,11 @@
 // Draws the castle, a tile to a room.
 import extra/tui { Frame, Style }
+import ./app { App }
 import ./board { Spot }
 import ./castle { Castle }
 import ./palette
 import ./rooms { Room }
+import ./voyage { Voyage }
 
 // A tile is eight cells wide, with a wall of one cell between it and the next.
 const tile_width = 8
@@ -18,20 +20,23 @@ fn Grid.corner(self, spot: Spot) -> (Int, Int) {
 // What a tile shows.
 data Face { title: Text, detail: Text, style: Style }
 
-fn face_of(castle: Castle, room: Room) -> Face {
+fn face_of(voyage: Voyage, room: Room) -> Face {
+  castle = voyage.castle
   weight = "{castle.tiles[room].weight}t"
   if not castle.works(room) {
     return Face { title: room.title, detail: spread(weight, "off"), style: palette.idle_tile }
   }
 
-  gives = room.gives.map(supply => " {palette.supply_mark(supply)}") else ""
+  use = if voyage.used.has(room) { "✓" } else if voyage.allows(:use(room)) { "*" } else { " " }
+  gives = room.gives.map(supply => Text(palette.supply_mark(supply))) else ""
   comfort = castle.comfort_of(room)
-  detail = spread(weight + gives, if comfort > 0 { "{comfort}♥" } else { "" })
+  detail = spread(weight + use + gives, if comfort > 0 { "{comfort}♥" } else { "" })
   Face { title: room.title, detail, style: palette.tile(room) }
 }
 
 // What a tile shows while a move that would leave `next` is being previewed.
-fn previewed_face(castle: Castle, next: Castle, room: Room) -> Face {
+fn previewed_face(voyage: Voyage, previewed: Voyage, room: Room) -> Face {
+  (castle, next) = (voyage.castle, previewed.castle)
   if not next.has(room) {
     return Face { title: room.title, detail: "▼ falls", style: palette.falling_tile }
   }
@@ -40,7 +45,7 @@ fn previewed_face(castle: Castle, next: Castle, room: Room) -> Face {
     return Face { title: room.title, detail: "✗ stops", style: palette.stopping_tile }
   }
 
-  face = face_of(next, room)
+  face = face_of(previewed, room)
   (before, after) = (castle.comfort_of(room), next.comfort_of(room))
   if before == after { return face }
   Face {
@@ -94,22 +99,16 @@ fn draw_masonry(edit frame: Frame, grid: Grid, castle: Castle, spot: Spot) {
 }
 
 // Draws the castle as it is, and marks each room that would be different in `next`.
-pub fn draw_castle(
-  edit frame: Frame,
-  grid: Grid,
-  castle: Castle,
-  next: Castle,
-  cursor: Spot,
-  carried: Room?,
-) {
+pub fn draw_castle(edit frame: Frame, grid: Grid, app: App, next: Voyage) {
+  (castle, cursor) = (app.voyage.castle, app.cursor)
   for _, tile in castle.tiles { draw_masonry(edit frame, grid, castle, tile.spot) }
   for room, tile in castle.tiles {
-    var face = if room == carried {
+    var face = if room == app.carried {
       Face { title: room.title, detail: "moving", style: palette.idle_tile }
     } else if tile.spot == cursor {
-      face_of(castle, room)
+      face_of(app.voyage, room)
     } else {
-      previewed_face(castle, next, room)
+      previewed_face(app.voyage, next, room)
     }
 
     if tile.spot == cursor { face.style = palette.cursor }
@@ -119,8 +118,8 @@ pub fn draw_castle(
 
   if castle.room_at(cursor) is not none { return }
   (column, row) = grid.corner(cursor)
-  if next.room_at(cursor) is some(room) {
-    face = Face { ..previewed_face(castle, next, room), style: palette.cursor }
+  if next.castle.room_at(cursor) is some(room) {
+    face = Face { ..previewed_face(app.voyage, next, room), style: palette.cursor }
     draw_tile(edit frame, column, row, grid.tile_height, face)
   } else {
     frame.put(column, row, "┌      ┐", palette.strong)

@@ -5,7 +5,7 @@ import ./castle { Castle }
 import ./palette
 import ./rooms { Room, Supply, likes, neighbor_bonus }
 import ./story
-import ./voyage { Entry }
+import ./voyage { Entry, Voyage }
 
 pub const height = 6
 
@@ -75,6 +75,10 @@ fn paragraphs(app: App) -> List<Paragraph> {
     }
   } else if app.selected() is some(room) {
     out.push(Paragraph { rank: 2, runs: describe(app.voyage.castle, room) })
+    used: Voyage? = app.voyage.after(:use(room)) catch _ { none }
+    if used is some(after) and after.log.last() is some(entry) {
+      out.push(Paragraph { rank: 3, runs: offer("u", entry) })
+    }
   }
 
   if next is some(after) and after.log.last() is some(entry) {

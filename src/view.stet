@@ -44,6 +44,7 @@ fn press_to_choose(edit app: App, key: Key) {
   match key {
     :char('d') => app.confirm()
     :char('s') => app.pick_up()
+    :char('u') => app.use()
     :char('c') => app.cross()
     else => {}
   }
@@ -81,7 +82,7 @@ fn draw(edit frame: Frame, app: App) {
 
   next = app.preview() else copy app.voyage
   cards.draw_cards(edit frame, left + 2, top, picture_rows, app.voyage)
-  castle_art.draw_castle(edit frame, grid, app.voyage.castle, next.castle, app.cursor, app.carried)
+  castle_art.draw_castle(edit frame, grid, app, next)
   balloon.draw_balloon(edit frame, left, balloon_top, outline, app.voyage, next)
   panel.draw_panel(edit frame, left + 1, panel_top, width - 2, app)
   draw_keys(edit frame, left + 1, panel_top + panel.height, app)
@@ -91,7 +92,7 @@ fn draw_keys(edit frame: Frame, left: Int, row: Int, app: App) {
   frame.put(left, row, "", palette.plain)
   for (key, label) in keys(app) {
     frame.append(key, palette.key)
-    can_cross = key == "c" and app.can_cross()
+    can_cross = key == "c" and app.voyage.allows(:cross)
     frame.append(
       " {label}{if can_cross { " now!" } else { "" }}  ",
       if can_cross { palette.good } else { palette.faint },
@@ -105,5 +106,5 @@ fn keys(app: App) -> List<(Text, Text)> {
     return [("arrows", "carry it"), ("s", "put it down"), ("Esc", "put it back")]
   }
 
-  [("d", "drop"), ("s", "shift"), ("c", "cross"), ("q", "quit")]
+  [("d", "drop"), ("s", "shift"), ("u", "use"), ("c", "cross"), ("q", "quit")]
 }

@@ -20,7 +20,7 @@ test "the castle shows all thirty rooms" {
 }
 
 test "the cursor starts on the ballroom, and d throws it overboard" {
-  expect highlighted_after("") == ["Molehill", "148t  ◄20►", "Ballroom", "18t  17♥"]
+  expect highlighted_after("") == ["Molehill", "148t  ◄20►", "Ballroom", "18t* 17♥"]
   expect not screen_after("d").contains("█Ballroom")
   expect screen_after("dd").contains("There's no room there.")
 }
@@ -74,9 +74,9 @@ const carry_pump = "hhhksl"
 test "a shift is previewed as it's carried, and made with s or Enter" {
   losses = "Shift the Pump: -10t, -95♥. Cut off: Mill, Music. No water: Boiler, Baths."
   expect words_after(carry_pump).contains("s {losses}")
-  expect screen_after(carry_pump).contains("1 shift left")
+  expect screen_after(carry_pump).contains("1 shift, 2 uses left")
   done = words_after(carry_pump + each("s", "\r"))
-  expect done.contains("Log: {losses}") and done.contains("0 shifts left")
+  expect done.contains("Log: {losses}") and done.contains("0 shifts, 2 uses left")
 }
 
 test "Esc puts a carried room back, and other keys don't act on the castle meanwhile" {
@@ -88,6 +88,20 @@ test "a shift that can't be made says why" {
   expect screen_after("{carry_pump}ls").contains("That square is taken.")
   expect screen_after("{carry_pump}ss").contains("You have no shifts left")
   expect screen_after("jls").contains("The keep holds the balloon")
+}
+
+test "u uses a starred room, as it was offered" {
+  ball = "Hold a ball in the Ballroom: +4♥. More comfort: Gallery, Baths."
+  expect words_after("").contains("u {ball}")
+  expect words_after("u").contains("Log: {ball}") and words_after("u").contains("1 use left")
+  expect highlighted_after("u")[3] == "18t✓ 17♥"
+  expect screen_after("uu").contains("That room has been used")
+}
+
+test "lift raises the limit, and a drop that would cost it says so" {
+  expect screen_after("khu").contains("max 156t, 10t over")
+  expect words_after("khuhh").contains("Its help is lost: Boiler.")
+  expect screen_after("khuhhd").contains("max 148t")
 }
 
 // Drops the three rooms that touch the keep, and so everything else.

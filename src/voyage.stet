@@ -145,6 +145,11 @@ pub fn Voyage.after(self, move: Move) -> Voyage {
   next
 }
 
+pub fn Voyage.allows(self, move: Move) -> Bool {
+  _ = @after(move) catch _ { return false }
+  true
+}
+
 fn Voyage.use(edit self, room: Room) {
   if not @castle.has(room) { fail Refusal.not_aboard }
   use = use_of(room) else fail Refusal.no_use
