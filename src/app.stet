@@ -14,7 +14,12 @@ pub type App {
 
   // Why the last key did nothing, if it was refused.
   pub readonly notice: Text = "",
+
+  // The voyage before each of the moves since the last peak.
+  earlier: List<Voyage> = [],
 }
+  // Undo never takes the castle back over a mountain.
+  claim every before in @earlier { before.crossed == @voyage.crossed }
 
 // It's short enough to read off the screen and tell to a friend.
 pub fn random_seed() -> u32 { u32(Random.below(100_000)) }
@@ -73,12 +78,22 @@ pub fn App.use(edit self) {
 
 pub fn App.cross(edit self) { @play(:cross) }
 
+pub fn App.undo(edit self) {
+  claim @voyage.crossed == old @voyage.crossed
+
+  @voyage = @earlier.pop() else return @refuse("There's nothing to undo since the last peak.")
+  @carried = none
+  @notice = ""
+}
+
 const no_room = "There's no room there."
 
 fn App.refuse(edit self, why: Str) { @notice = why }
 
 fn App.play(edit self, move: Move) {
-  @voyage = @voyage.after(move) catch refusal { return @refuse(refusal.message) }
+  next = @voyage.after(move) catch refusal { return @refuse(refusal.message) }
+  @earlier.push(replace(edit @voyage, next))
+  if move is :cross { @earlier.clear() }
   @carried = none
   @notice = ""
 }

@@ -45,6 +45,7 @@ fn press_to_choose(edit app: App, key: Key) {
     :char('d') => app.confirm()
     :char('s') => app.pick_up()
     :char('u') => app.use()
+    :char('z') => app.undo()
     :char('c') => app.cross()
     else => {}
   }
@@ -106,5 +107,5 @@ fn keys(app: App) -> List<(Text, Text)> {
     return [("arrows", "carry it"), ("s", "put it down"), ("Esc", "put it back")]
   }
 
-  [("d", "drop"), ("s", "shift"), ("u", "use"), ("c", "cross"), ("q", "quit")]
+  [("d", "drop"), ("s", "shift"), ("u", "use"), ("z", "undo"), ("c", "cross"), ("q", "quit")]
 }

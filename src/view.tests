@@ -104,6 +104,13 @@ test "lift raises the limit, and a drop that would cost it says so" {
   expect screen_after("khuhhd").contains("max 148t")
 }
 
+test "z takes back a drop, a shift or a use, but not a crossing" {
+  expect screen_after("udzz") == screen_after("")
+  expect screen_after("{carry_pump}sz") == screen_after("hhhkl")
+  expect screen_after("dcz").contains("nothing to undo")
+    and highlighted_after("dcz")[0] == "Tea Cosy"
+}
+
 // Drops the three rooms that touch the keep, and so everything else.
 const bare_keep = "jdkldjld"
 
