@@ -4,9 +4,12 @@ import ./refusals { Refusal }
 import ./rooms { Room }
 import ./voyage { Move, Voyage }
 
+pub type Page = castle | log | rules
+
 pub type App {
   pub readonly seed: u32,
   pub readonly voyage: Voyage,
+  pub page: Page = :castle,
   pub readonly cursor: Spot = keep_spot,
 
   // The room that's being shifted. It stays where it is until it's put down.

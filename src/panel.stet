@@ -95,10 +95,14 @@ fn paragraphs(app: App) -> List<Paragraph> {
       rank: 4,
       runs: [run("Log: {story.as_text(story.tell(entry))}", palette.faint)],
     })
+  } else {
+    out.push(Paragraph { rank: 4, runs: [run(welcome, palette.faint)] })
   }
 
   out
 }
+
+const welcome = "Choose a room with the arrow keys, or press ? for the rules."
 
 pub fn draw_panel(edit frame: Frame, left: Int, top: Int, width: Size, app: App) {
   var wrapped = paragraphs(app).map(paragraph => (paragraph.rank, tui.wrap(paragraph.runs, width)))

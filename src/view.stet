@@ -6,6 +6,7 @@ import ./balloon
 import ./board
 import ./cards
 import ./castle_art { Grid }
+import ./pages
 import ./palette
 import ./panel
 
@@ -16,13 +17,39 @@ const least_height = 24
 // This runs again after every key or timer, so change the state only inside a handler, such as
 // `if ui.is_pressed(…)` or `if ui.every(…)`.
 pub fn show(edit app: App) {
-  ui.intercept_keys(event => {
-    :key(key, :plain) = event else return false
-    press(edit app, key)
-    true
-  })
+  ui.with_size((columns, rows) => {
+    // No move can be made while its preview can't be seen.
+    if columns < width or rows < least_height {
+      ui.text("Please enlarge the terminal to {width} by {least_height}, or press q to quit.")
+      if ui.is_pressed(:char('q')) { ui.quit() }
+      return
+    }
 
-  ui.canvas((edit frame) => draw(edit frame, app))
+    ui.intercept_keys(event => {
+      :key(key, :plain) = event else return false
+      if app.page is not :castle { return press_on_page(edit app, key) }
+      press(edit app, key)
+      true
+    })
+
+    match app.page {
+      :castle => ui.canvas((edit frame) => draw(edit frame, app))
+      :log => pages.show_log(app.seed, app.voyage)
+      :rules => pages.show_rules()
+    }
+  })
+}
+
+// Returns false to leave the key to the page's list.
+fn press_on_page(edit app: App, key: Key) -> Bool {
+  match key {
+    :escape | :enter | :tab | :char('?' | 'q') => app.page = :castle
+    :char('j') => ui.scroll_by(pages.scroller, 1)
+    :char('k') => ui.scroll_by(pages.scroller, -1)
+    else => return false
+  }
+
+  true
 }
 
 fn press(edit app: App, key: Key) {
@@ -31,6 +58,8 @@ fn press(edit app: App, key: Key) {
     :right | :char('l') => app.move_cursor(1, 0)
     :up | :char('k') => app.move_cursor(0, -1)
     :down | :char('j') => app.move_cursor(0, 1)
+    :tab => app.page = :log
+    :char('?') => app.page = :rules
     :char('q') => ui.quit()
     else => if app.carried is none {
       press_to_choose(edit app, key)
@@ -61,11 +90,6 @@ fn press_to_shift(edit app: App, key: Key) {
 
 fn draw(edit frame: Frame, app: App) {
   for row in 0..frame.rows { frame.put(0, row, " ".repeat(frame.columns), palette.plain) }
-  if frame.columns < width or frame.rows < least_height {
-    frame.put(0, 0, "Please enlarge the terminal", palette.plain)
-    frame.put(0, 1, "to {width} by {least_height}.", palette.plain)
-    return
-  }
 
   // A taller terminal gets taller rooms, a rounder balloon and higher mountains.
   var spare = frame.rows - least_height
@@ -102,10 +126,19 @@ fn draw_keys(edit frame: Frame, left: Int, row: Int, app: App) {
 }
 
 fn keys(app: App) -> List<(Text, Text)> {
-  if app.voyage.has_arrived() { return [("q", "quit")] }
+  if app.voyage.has_arrived() { return [("Tab", "log"), ("q", "quit")] }
   if app.carried is not none {
     return [("arrows", "carry it"), ("s", "put it down"), ("Esc", "put it back")]
   }
 
-  [("d", "drop"), ("s", "shift"), ("u", "use"), ("z", "undo"), ("c", "cross"), ("q", "quit")]
+  [
+    ("d", "drop"),
+    ("s", "shift"),
+    ("u", "use"),
+    ("z", "undo"),
+    ("c", "cross"),
+    ("Tab", "log"),
+    ("?", "rules"),
+    ("q", "quit"),
+  ]
 }

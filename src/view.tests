@@ -118,11 +118,35 @@ test "the score is shown on arrival" {
   expect screen_after("{bare_keep}ccccccc").contains("You arrive with 2 comfort.")
 }
 
+test "Tab shows the log, and no move can be made from there" {
+  log = words_after("dc\t")
+  expect log.contains("Throw the Ballroom overboard: -18t, -17♥.")
+  expect log.contains("▲ Over Molehill: 148t and 111♥ aboard.")
+  expect screen_after("\td\t") == screen_after("")
+}
+
+test "a long log opens at its end, and scrolls back" {
+  // This drops every room, one at a time from the top.
+  keys = "kkkkhhhh" + "{"dl".repeat(9)}hhhhhhhhj".repeat(5) + "ccccccc\t"
+  expect screen_after(keys).contains("Over Sky Spike") and screen_after(keys).contains("You arrive")
+  expect not screen_after(keys).contains("Throw the Music")
+  expect screen_after(keys + "k".repeat(40)).contains("Throw the Music")
+}
+
+test "? shows the rules, which fit on one screen" {
+  expect words_after("?").contains("Cross all seven")
+    and words_after("?").contains("over the peak.")
+  expect screen_after("?\x1b") == screen_after("")
+}
+
 test "the whole game fits on any terminal that's large enough" {
   text = frame_after("", (each(80, 133), each(24..45))).text()
   expect text.contains("Sky Spike") and text.contains("Larder") and text.contains("q quit")
 }
 
-test "a terminal that's too small says so" {
-  expect frame_after("", each((79, 24), (80, 23))).text().contains("Please enlarge")
+test "a terminal that's too small says so, and takes no moves" {
+  var app = App.new(1), session = ui.Session.new(each((79, 24), (80, 23)))
+  session.send_keys("d")
+  frame = session.render((edit provider) => with ui.View = edit provider { show(edit app) })
+  expect frame.text().contains("Please enlarge") and app.voyage.log.is_empty()
 }
