@@ -42,7 +42,7 @@ fn headline(entry: Entry) -> Text {
       Text(use_words(room))
     }
     :cross => {
-      totals.push("{entry.castle.weight()}t and {entry.castle.comfort()}♥ aboard")
+      totals.push("{entry.castle.value.weight()}t and {entry.castle.value.comfort()}♥ aboard")
       "Over {peak}"
     }
   }
@@ -58,7 +58,7 @@ pub fn tell(entry: Entry) -> List<Sentence> {
 
   // A room that lacks two supplies is listed under the first.
   for supply in Supply.all {
-    lacking = change.stopped.filter(room => entry.castle.lacks(room).first() == supply)
+    lacking = change.stopped.filter(room => entry.castle.value.lacks(room).first() == supply)
     add(edit told, "No {supply.name}", lacking, :stop)
   }
 

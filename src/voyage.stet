@@ -17,7 +17,7 @@ pub type Move = drop(Room) | shift(Room, Spot) | use(Room) | cross
 pub data Entry {
   move: Move,
   mountain: Mountain,
-  castle: Castle,
+  castle: Frozen<Castle>,  // It's shared, since each preview copies the log.
   change: Change,
 
   // The rooms that had been used to help with that mountain, and no longer do.
@@ -141,7 +141,7 @@ pub fn Voyage.after(self, move: Move) -> Voyage {
 
   change = Change.between(@castle, next.castle)
   help_lost = @used.filter(room => @is_helping(room) and not next.castle.works(room))
-  next.log.push(Entry { move, mountain, castle: next.castle, change, help_lost })
+  next.log.push(Entry { move, mountain, castle: Frozen.of(next.castle), change, help_lost })
   next
 }
 
