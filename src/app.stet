@@ -6,6 +6,8 @@ import ./voyage { Move, Voyage }
 
 pub type Page = castle | log | rules
 
+pub type Leaving = quit | new_deal
+
 pub type App {
   pub readonly seed: u32,
   pub readonly voyage: Voyage,
@@ -14,6 +16,9 @@ pub type App {
 
   // The room that's being shifted. It stays where it is until it's put down.
   pub readonly carried: Room? = none,
+
+  // What the player has asked for, and has to say yes to since it would abandon the voyage.
+  pub leaving: Leaving? = none,
 
   // Why the last key did nothing, if it was refused.
   pub readonly notice: Text = "",
@@ -32,6 +37,8 @@ pub fn App.new(seed: u32) -> App {
   voyage = Voyage.deal(seed)
   App { seed, cursor: voyage.castle.tiles[:ballroom].spot, voyage }
 }
+
+pub fn App.is_under_way(self) -> Bool { not @voyage.log.is_empty() and not @voyage.has_arrived() }
 
 pub fn App.selected(self) -> Room? { @voyage.castle.room_at(@cursor) }
 

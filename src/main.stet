@@ -7,6 +7,7 @@ import screen_io { ScreenIo }
 import terminal
 import extra/term_ui as ui
 import ./app { App, random_seed }
+import ./story
 import ./view
 
 // Throw the Ballroom Overboard: dismantle a flying castle to clear seven mountains.
@@ -39,6 +40,12 @@ fn main() -> u8 {
   var app = App.new(options.deal else random_seed())
   ending = run_on_screen(edit app) catch e {
     return io.report(1, "overboard: can't use the terminal: {e}")
+  }
+
+  // The log stays in the terminal, to be read or shared.
+  if ending is :quit and not app.voyage.log.is_empty() {
+    Console.print("Throw the Ballroom Overboard, deal {app.seed}")
+    for line in story.log_lines(app.voyage) { Console.print(line) }
   }
 
   match ending {

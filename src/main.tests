@@ -19,6 +19,24 @@ test "q quits, and the terminal is put back" {
   expect Stdout.out.contains("Ballroom")
 }
 
+test "q asks before it abandons a voyage, and then prints the log" {
+  run_as_written()
+  Env.arguments = ["--deal", "1"]
+  Stdin.after(1s, "dqx")
+  Stdin.after(2s, "zuqy")
+  expect main() == 0
+  expect Stdout.out.ends_with(
+    "Throw the Ballroom Overboard, deal 1\n"
+      + "  Hold a ball in the Ballroom: +4♥. More comfort: Gallery, Baths.\n"
+  )
+}
+
+test "a deal's number is checked" {
+  run_as_written()
+  Env.arguments = ["--deal", each("-1", "4294967296", "ballroom")]
+  expect main() == 2 and Terminal.mode is :normal
+}
+
 test "Ctrl-C isn't a success" {
   run_as_written()
   Stdin.after(1s, "\x03")

@@ -1,7 +1,7 @@
 // What the screen shows, and what each key does.
 import extra/term_ui as ui
 import extra/tui { Frame, Key }
-import ./app { App }
+import ./app { App, Leaving, random_seed }
 import ./balloon
 import ./board
 import ./cards
@@ -52,7 +52,23 @@ fn press_on_page(edit app: App, key: Key) -> Bool {
   true
 }
 
+fn ask_to_leave(edit app: App, leaving: Leaving) {
+  if app.is_under_way() { app.leaving = leaving } else { leave(edit app, leaving) }
+}
+
+fn leave(edit app: App, leaving: Leaving) {
+  match leaving {
+    :quit => ui.quit()
+    :new_deal => app = App.new(random_seed())
+  }
+}
+
 fn press(edit app: App, key: Key) {
+  if app.leaving.take() is some(leaving) {
+    if key is :char('y') { leave(edit app, leaving) }
+    return
+  }
+
   match key {
     :left | :char('h') => app.move_cursor(-1, 0)
     :right | :char('l') => app.move_cursor(1, 0)
@@ -60,7 +76,8 @@ fn press(edit app: App, key: Key) {
     :down | :char('j') => app.move_cursor(0, 1)
     :tab => app.page = :log
     :char('?') => app.page = :rules
-    :char('q') => ui.quit()
+    :char('n') => ask_to_leave(edit app, :new_deal)
+    :char('q') => ask_to_leave(edit app, :quit)
     else => if app.carried is none {
       press_to_choose(edit app, key)
     } else {
@@ -126,7 +143,11 @@ fn draw_keys(edit frame: Frame, left: Int, row: Int, app: App) {
 }
 
 fn keys(app: App) -> List<(Text, Text)> {
-  if app.voyage.has_arrived() { return [("Tab", "log"), ("q", "quit")] }
+  if app.leaving is not none {
+    return [("y", "yes, abandon this voyage"), ("any other key", "sail on")]
+  }
+
+  if app.voyage.has_arrived() { return [("Tab", "log"), ("n", "new deal"), ("q", "quit")] }
   if app.carried is not none {
     return [("arrows", "carry it"), ("s", "put it down"), ("Esc", "put it back")]
   }
@@ -139,6 +160,7 @@ fn keys(app: App) -> List<(Text, Text)> {
     ("c", "cross"),
     ("Tab", "log"),
     ("?", "rules"),
+    ("n", "new"),
     ("q", "quit"),
   ]
 }

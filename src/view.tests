@@ -139,6 +139,14 @@ test "? shows the rules, which fit on one screen" {
   expect screen_after("?\x1b") == screen_after("")
 }
 
+test "n deals again, but asks first if that would abandon a voyage" {
+  expect not screen_after("n\t").contains("deal 1\n")
+  expect screen_after("dn").contains("abandon this voyage")
+  expect screen_after("dnd") == screen_after("d")
+  expect screen_after("dny").contains("Load 166t")
+  expect screen_after("{bare_keep}cccccccn").contains("Load 166t")
+}
+
 test "the whole game fits on any terminal that's large enough" {
   text = frame_after("", (each(80, 133), each(24..45))).text()
   expect text.contains("Sky Spike") and text.contains("Larder") and text.contains("q quit")
