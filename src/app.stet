@@ -8,6 +8,11 @@ pub type Page = castle | log | rules
 
 pub type Leaving = quit | new_deal
 
+// The rooms that the last move lost, where they stood, and for how many beats they've been falling.
+pub data Fall { rooms: List<(Room, Spot)>, beats: Size = 0 }
+
+const beats_to_fall = 14
+
 pub type App {
   pub readonly seed: u32,
   pub readonly voyage: Voyage,
@@ -22,6 +27,8 @@ pub type App {
 
   // Why the last key did nothing, if it was refused.
   pub readonly notice: Text = "",
+
+  pub readonly fall: Fall? = none,
 
   // The voyage before each of the moves since the last peak.
   earlier: List<Voyage> = [],
@@ -92,8 +99,15 @@ pub fn App.undo(edit self) {
   claim @voyage.crossed == old @voyage.crossed
 
   @voyage = @earlier.pop() else return @refuse("There's nothing to undo since the last peak.")
+  @fall = none
   @carried = none
   @notice = ""
+}
+
+pub fn App.keep_falling(edit self) {
+  edit fall = @fall else return
+  fall.beats += 1
+  if fall.beats >= beats_to_fall { @fall = none }
 }
 
 const no_room = "There's no room there."
@@ -102,6 +116,11 @@ fn App.refuse(edit self, why: Str) { @notice = why }
 
 fn App.play(edit self, move: Move) {
   next = @voyage.after(move) catch refusal { return @refuse(refusal.message) }
+  lost = @voyage.castle.tiles.filter((room, _) => not next.castle.has(room))
+  if not lost.is_empty() {
+    @fall = Fall { rooms: lost.map((room, tile) => (room, tile.spot)) }
+  }
+
   @earlier.push(replace(edit @voyage, next))
   if move is :cross { @earlier.clear() }
   @carried = none

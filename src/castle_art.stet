@@ -1,6 +1,6 @@
 // Draws the castle, a tile to a room.
 import extra/tui { Frame, Style }
-import ./app { App }
+import ./app { App, Fall }
 import ./board { Spot }
 import ./castle { Castle }
 import ./palette
@@ -124,5 +124,22 @@ pub fn draw_castle(edit frame: Frame, grid: Grid, app: App, next: Voyage) {
   } else {
     frame.put(column, row, "┌      ┐", palette.strong)
     frame.put(column, row + grid.tile_height - 1, "└      ┘", palette.strong)
+  }
+}
+
+// The rooms gather speed, drift outwards and go out of sight at the row `horizon`.
+pub fn draw_fall(edit frame: Frame, grid: Grid, fall: Fall, horizon: Int) {
+  for (room, spot) in fall.rooms {
+    (column, row) = grid.corner(spot)
+    top = row + fall.beats * fall.beats / 8
+    if top + grid.tile_height > horizon { continue }
+    face = Face { title: room.title, detail: "", style: palette.tile(room) }
+    draw_tile(
+      edit frame,
+      column + spot.lever().sign() * fall.beats / 3,
+      top,
+      grid.tile_height,
+      face,
+    )
   }
 }

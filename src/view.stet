@@ -32,6 +32,7 @@ pub fn show(edit app: App) {
       true
     })
 
+    if app.fall is not none and ui.every("fall", 45ms) { app.keep_falling() }
     match app.page {
       :castle => ui.canvas((edit frame) => draw(edit frame, app))
       :log => pages.show_log(app.seed, app.voyage)
@@ -126,6 +127,7 @@ fn draw(edit frame: Frame, app: App) {
   cards.draw_cards(edit frame, left + 2, top, picture_rows, app.voyage)
   castle_art.draw_castle(edit frame, grid, app, next)
   balloon.draw_balloon(edit frame, left, balloon_top, outline, app.voyage, next)
+  if app.fall is some(fall) { castle_art.draw_fall(edit frame, grid, fall, panel_top) }
   panel.draw_panel(edit frame, left + 1, panel_top, width - 2, app)
   draw_keys(edit frame, left + 1, panel_top + panel.height, app)
 }

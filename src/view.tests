@@ -1,9 +1,19 @@
 // A Session runs the view with no terminal. These tests all play deal 1.
 import ./rooms
 
-fn frame_after(keys: Str, size: (Size, Size) = (80, 24)) -> Frame {
+// By default this waits until whatever was dropped has fallen out of sight.
+fn frame_after(keys: Str, size: (Size, Size) = (80, 24), beats: Size = 14) -> Frame {
   var app = App.new(1), session = ui.Session.new(size)
   session.send_keys(keys, uses_alt: false)
+  for _ in 0..beats {
+    _ = render(edit session, edit app)
+    session.advance(45ms)
+  }
+
+  render(edit session, edit app)
+}
+
+fn render(edit session: ui.Session, edit app: App) -> Frame {
   session.render((edit provider) => with ui.View = edit provider { show(edit app) })
 }
 
@@ -23,6 +33,18 @@ test "the cursor starts on the ballroom, and d throws it overboard" {
   expect highlighted_after("") == ["Molehill", "148t  ◄20►", "Ballroom", "18t* 17♥"]
   expect not screen_after("d").contains("█Ballroom")
   expect screen_after("dd").contains("There's no room there.")
+}
+
+test "a dropped room falls out of sight" {
+  rows = [0, 4, 6, 14].map(beats => {
+    frame_after("d", beats: beats)
+      .text()
+      .lines()
+      .first_items(17)
+      .find_where(line => line.contains("Ballroom"))
+  })
+
+  expect rows == [some(10), some(12), some(14), none]
 }
 
 test "arrows and hjkl move the cursor, which stops at the edges" {
@@ -155,6 +177,6 @@ test "the whole game fits on any terminal that's large enough" {
 test "a terminal that's too small says so, and takes no moves" {
   var app = App.new(1), session = ui.Session.new(each((79, 24), (80, 23)))
   session.send_keys("d")
-  frame = session.render((edit provider) => with ui.View = edit provider { show(edit app) })
+  frame = render(edit session, edit app)
   expect frame.text().contains("Please enlarge") and app.voyage.log.is_empty()
 }
