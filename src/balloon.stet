@@ -19,6 +19,8 @@ pub const round_outline: [Str] = [
   "         ▀▀▀█████████▀▀▀         ",
 ]
 
+const meadow = "▂▂▃▃▄▄▃▃▂▂♣▂▁▁▂▂♣♣▂▂▁▁▁▁" + "▁".repeat(31) + "▁▁▂▂♣▂▂▃▃▄▄▅▅▄▄▃▃▂♣♣▂▂▁▁▁"
+
 const balloon_column = 23
 const lean_column = 58
 
@@ -105,8 +107,13 @@ pub fn draw_balloon(
   voyage: Voyage,
   next: Voyage,
 ) {
+  if voyage.has_arrived() {
+    frame.put(left, top + outline.size - 1, meadow, palette.meadow)
+  }
+
   for row, line in outline {
     for i, cell in line.char_list() {
+      if cell == ' ' { continue }
       frame.put(
         left + balloon_column + i,
         top + row,
@@ -116,8 +123,8 @@ pub fn draw_balloon(
     }
   }
 
-  put_figure(edit frame, left + 1, top + 2, "Comfort", comfort(voyage), comfort(next))
   peak = voyage.ahead() else return
+  put_figure(edit frame, left + 1, top + 2, "Comfort", comfort(voyage), comfort(next))
 
   put_figure(edit frame, left + 1, top, "Load", load(voyage, peak), load(next, peak))
   excess = voyage.castle.weight() - voyage.max_weight(peak)

@@ -116,7 +116,7 @@ pub fn draw_castle(edit frame: Frame, grid: Grid, app: App, next: Voyage) {
     draw_tile(edit frame, column, row, grid.tile_height, face)
   }
 
-  if castle.room_at(cursor) is not none { return }
+  if castle.room_at(cursor) is not none or app.voyage.has_arrived() { return }
   (column, row) = grid.corner(cursor)
   if next.castle.room_at(cursor) is some(room) {
     face = Face { ..previewed_face(app.voyage, next, room), style: palette.cursor }

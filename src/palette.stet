@@ -18,6 +18,7 @@ pub const roof = ink(131)
 pub const wall = ink(240)
 pub const battlement = ink(245)
 
+pub const meadow = ink(71)
 pub const rock = ink(66)
 pub const comfort = ink(183)
 

@@ -58,10 +58,19 @@ fn describe(castle: Castle, room: Room) -> List<Run> {
   runs
 }
 
-fn paragraphs(app: App) -> List<Paragraph> {
-  if app.voyage.score() is some(score) {
-    return [Paragraph { rank: 0, runs: [run(story.arrival(score), palette.strong)] }]
+fn ending(voyage: Voyage, score: Int) -> List<Paragraph> {
+  var out: List<Paragraph> = [Paragraph { rank: 0, runs: [run(story.arrival(score), palette.key)] }]
+  if story.ambition(score) is some(text) { out.push(Paragraph { rank: 1, runs: [run(text)] }) }
+  if story.dearest_sacrifice(voyage) is some(entry) {
+    lead = run("Your dearest sacrifice was for {entry.mountain.name}. ", palette.faint)
+    out.push(Paragraph { rank: 2, runs: [lead] + told(entry) })
   }
+
+  out
+}
+
+fn paragraphs(app: App) -> List<Paragraph> {
+  if app.voyage.score() is some(score) { return ending(app.voyage, score) }
 
   var out = List<Paragraph>()
   next = app.preview()

@@ -77,19 +77,32 @@ fn add(edit told: List<Sentence>, label: Str, rooms: [Room], tone: Tone) {
 
 pub fn as_text(told: [Sentence]) -> Text { told.map(sentence => copy sentence.text).join(" ") }
 
-// What has arrived, by its score. Careful play makes about 60.
-pub fn verdict(score: Int) -> Str {
-  match score {
-    72.. => "Nobody even misses the ballroom."
-    60.. => "It's still a palace, if a small one."
-    45.. => "It's a handsome manor."
-    30.. => "It's a snug cottage."
-    12.. => "It's a drafty garret."
-    else => "It's a roof, at least."
-  }
+// What has arrived, and the least score for it. Careful play makes about 60.
+table Rank | least: Int | verdict: Str {
+  roof     | 0          | "It's a roof, at least."
+  garret   | 12         | "It's a drafty garret."
+  cottage  | 30         | "It's a snug cottage."
+  manor    | 45         | "It's a handsome manor."
+  palace   | 60         | "It's still a palace, if a small one."
+  marvel   | 72         | "It's a marvel. Nobody even misses the rest."
 }
 
-pub fn arrival(score: Int) -> Text { "You arrive with {score} comfort. {verdict(score)}" }
+pub fn arrival(score: Int) -> Text {
+  rank = Rank.all.last_where(rank => rank.least <= score) else panic("a score is never negative")
+  "You arrive with {score} comfort. {rank.verdict}"
+}
+
+// Returns none for the best rank.
+pub fn ambition(score: Int) -> Text? {
+  next = try Rank.all.first_where(rank => rank.least > score)
+  "With {next.least} it would have been a {next.name}."
+}
+
+// The move that cost the most comfort, or the first of those. Returns none if no move cost any.
+pub fn dearest_sacrifice(voyage: Voyage) -> Entry? {
+  dearest = try voyage.log.min_by(entry => -entry.change.comfort_lost)
+  if dearest.change.comfort_lost > 0 { copy dearest } else { none }
+}
 
 // The whole log, a move to a line. The moves before each crossing are indented.
 pub fn log_lines(voyage: Voyage) -> List<Text> {

@@ -61,3 +61,14 @@ test "the words name every room that a move leaves worse off" (seed: u8, moves: 
     voyage = next
   }
 }
+
+test "a rank begins at its score" {
+  expect arrival(44).ends_with("cottage.") and arrival(45).ends_with("manor.")
+  expect ambition(45) == "With 60 it would have been a palace." and ambition(72) is none
+}
+
+test "the dearest sacrifice is the one that cost most comfort" {
+  voyage = hop(["stairs keep cellar"]).after(:drop(:stairs))
+  expect dearest_sacrifice(voyage) is none
+  expect dearest_sacrifice(voyage.after(:drop(:cellar)).after(:cross))?.move == :drop(:cellar)
+}

@@ -137,7 +137,9 @@ test "z takes back a drop, a shift or a use, but not a crossing" {
 const bare_keep = "jdkldjld"
 
 test "the score is shown on arrival" {
-  expect screen_after("{bare_keep}ccccccc").contains("You arrive with 2 comfort.")
+  words = words_after("{bare_keep}ccccccc")
+  expect words.contains("You arrive with 2 comfort.")
+  expect words.contains("Your dearest sacrifice was for Molehill. Throw the Aviary overboard")
 }
 
 test "Tab shows the log, and no move can be made from there" {
