@@ -15,7 +15,7 @@ data Options {
   deal: u32?,  // the number of the deal to play; without it, one is picked at random
 }
 
-Options is cli.Cli { deal as "--deal" }
+Options is cli.Cli { deal as "DEAL" }
 
 // How long the program has to finish after a signal such as SIGTERM.
 const time_to_stop = 5s

@@ -21,7 +21,7 @@ test "q quits, and the terminal is put back" {
 
 test "q asks before it abandons a voyage, and then prints the log" {
   run_as_written()
-  Env.arguments = ["--deal", "1"]
+  Env.arguments = ["1"]
   Stdin.after(1s, "dqx")
   Stdin.after(2s, "zuqy")
   expect main() == 0
@@ -33,7 +33,7 @@ test "q asks before it abandons a voyage, and then prints the log" {
 
 test "a deal's number is checked" {
   run_as_written()
-  Env.arguments = ["--deal", each("-1", "4294967296", "ballroom")]
+  Env.arguments = [each("-1", "4294967296", "ballroom")]
   expect main() == 2 and Terminal.mode is :normal
 }
 

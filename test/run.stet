@@ -1,6 +1,4 @@
-// Types into the built program, PROGRAM, on a terminal of its own, and checks what it draws.
-//
-// Keep this to starting, a key or two and quitting. Test whole screens with a ui.Session.
+// Plays a whole voyage in the built program, PROGRAM, on a terminal of its own.
 import exec
 import net
 import settings
@@ -15,6 +13,17 @@ fn wait_for(terminal: net.Conn, edit screen: tui.Pane, text: Str) {
   }
 }
 
+// The keys that take deal 4 over each peak, and what the screen then says.
+const legs: [(Str, Str)] = [
+  ("hhhhdlllluhhhslkkkshkdhhjjjulllldllldhhhhhhhhkkdlllllljjjdc", "Over Mild Tor"),
+  ("hhhhhkulllllshhhkkksjuc", "Over Sheep Fell"),
+  ("hhjjullkkujjsllshhkkdlljjjdlllkkkdc", "Over Goat Crag"),
+  ("hhhhhhhjjusllslldlldhhhhhhhdc", "Over The Anvil"),
+  ("kdllljuhshkkslljjdlllllkdc", "Over The Bishop"),
+  ("hdhhhhhhksllshjdc", "Over Bad Idea"),
+  ("lllluhkuljshhhjsc", "You arrive with 69 comfort."),
+]
+
 fn main() {
   program = settings.program("PROGRAM") else panic("PROGRAM isn't set")
   options = exec.Start {
@@ -25,13 +34,17 @@ fn main() {
     input_permit: exec.any_input(),
   }
 
-  :started(child) = exec.start(program, options) else panic("it didn't start")
+  :started(child) = exec.start("{program} 4", options) else panic("it didn't start")
   terminal = Exec.stream(child, :input) else panic("it has no terminal")
   var screen = tui.Pane.new(80, 24, 0)
   wait_for(terminal, edit screen, "Ballroom")
-  terminal.add("dd".bytes)
-  wait_for(terminal, edit screen, "There's no room there.")
+  for (keys, shown) in legs {
+    terminal.add(keys.bytes)
+    wait_for(terminal, edit screen, shown)
+  }
+
   terminal.add("q".bytes)
+  wait_for(terminal, edit screen, "Over Mt Dread: 65t and 69♥ aboard.")
 
   // Read to the end, since it can't end while the terminal's buffer is full.
   while tasks.limit_waits(10s, () => terminal.next()) is not none {}
