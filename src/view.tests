@@ -1,5 +1,7 @@
 // A Session runs the view with no terminal. These tests all play deal 1.
+import random
 import ./rooms
+import ./story
 
 // By default this waits until whatever was dropped has fallen out of sight.
 fn frame_after(keys: Str, size: (Size, Size) = (80, 24), beats: Size = 14) -> Frame {
@@ -181,4 +183,23 @@ test "a terminal that's too small says so, and takes no moves" {
   session.send_keys("d")
   frame = render(edit session, edit app)
   expect frame.text().contains("Please enlarge") and app.voyage.log.is_empty()
+}
+
+// Leaves out the spaces, since a line may break at other places too.
+fn squeezed(text: Str) -> Text { text.replace("\n", "").replace(" ", "") }
+
+test "whatever is typed, a drop or a shift logs just what was on the screen before it" (seed: u32) {
+  var app = App.new(seed), session = ui.Session.new((80, 24))
+  var rng = random.new(seed)
+  var screen = render(edit session, edit app).text()
+  for _ in 0..60 {
+    logged = app.voyage.log.size
+    key = rng.choice("hhjjkkllddssuzc".char_list()) else panic("there are keys")
+    session.send_keys("{key}")
+    before = replace(edit screen, render(edit session, edit app).text())
+    if app.voyage.log.size > logged and key is 'd' | 's' {
+      words = story.as_text(story.tell(app.voyage.log[logged]))
+      expect squeezed(before).contains(squeezed(words))
+    }
+  }
 }

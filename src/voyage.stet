@@ -120,6 +120,15 @@ pub fn Voyage.after(self, move: Move) -> Voyage {
       and tells_every_loss(result.log[@log.size].change, @castle, result.castle)
   }
 
+  // A room that stops helping with the peak is named too.
+  claim if succeeds and move is not :cross {
+    every room: Room {
+      if @is_helping(room) and not result.is_helping(room) {
+        result.log[@log.size].help_lost.has(room)
+      }
+    }
+  }
+
   mountain = @ahead() else fail Refusal.arrived
   var next = copy self
   match move {
@@ -186,5 +195,15 @@ pub proof fn only_working_rooms_help(voyage: Voyage) {
 
 // Returns none until the castle has arrived.
 pub fn Voyage.score(self) -> Int? {
+  // **Only what arrives is scored.**
+  claim (result is not none) == @has_arrived()
+  claim if result is some(score) {
+    score == Room.all.sum(room => if @castle.has(room) and @castle.works(room) {
+      @castle.comfort_of(room)
+    } else {
+      0
+    })
+  }
+
   if @has_arrived() { @castle.comfort() } else { none }
 }

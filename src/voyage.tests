@@ -121,6 +121,19 @@ test "two working rooms can be used before a peak, once each" {
   expect voyage.after(:use(:crane)).after(:use(:lookout)).after(:use(:ballast)) fails :no_uses
 }
 
+test "using a room never costs a room or any comfort" (seed: u8, moves: List<Move>) {
+  var voyage = Voyage.deal(seed)
+  for move in moves {
+    voyage = voyage.after(move) catch _ { continue }
+  }
+
+  for user in Room.all {
+    next = voyage.after(:use(user)) catch _ { continue }
+    change = next.log[voyage.log.size].change
+    expect change.gone.is_empty() and change.stopped.is_empty() and change.dimmed.is_empty()
+  }
+}
+
 test "whatever has been played, dropping rooms gets there" (seed: u8, moves: List<Move>) {
   var voyage = Voyage.deal(seed)
   for move in moves {
