@@ -20,3 +20,29 @@ SPEC.md is a brief, so these were decided without the owner.
    a lighter load than the last.
 6. I'm never stuck: whatever I've done, there's a way to arrive.
 7. My score is the comfort of the working rooms that arrive, and nothing else.
+
+## Other rules
+- Rooms hold each other through a wall, a floor or a ceiling, but not a corner. One may hang below
+  another. The board is nine squares by five.
+- The keep can't be dropped or shifted.
+- A supply's reach is counted in steps across and up or down, through rooms or open air. A giver
+  serves any number of rooms.
+- A room that has stopped still weighs as much and holds others up. It starts again when a shift
+  brings its supplies back.
+- A room gains 2 comfort for each working neighbor that it likes, which doesn't have to like it back.
+- A shift goes to any free square where the room is still attached afterwards. Whatever that cuts
+  off falls.
+- There's one shift and two uses before each peak, in any order among the drops, and they can't be
+  saved up. A room is used once at most before a peak, and a use that would change nothing next
+  door is refused.
+- The Boiler lifts 8 tons, the Dynamo 5 and the Lookout 3, and the Ballast allows 15 more lean each
+  way. That lasts until the next peak, and counts only while the room works.
+- The Crane gives two more shifts before the next peak, even if it's then dropped.
+- The Joinery takes a ton off each neighbor, down to half of its first weight, rounded up.
+- A ball adds 2 comfort to each working neighbor that has some of its own, and a play or a feast
+  adds 1. A room can gain 4 in all, and keeps it after the host has gone.
+- The first mountain is always calm, and every mountain allows a level castle.
+- A deal starts with all thirty rooms working, at least 128 comfort and a lean of at most 10.
+- Quitting or dealing again in the middle of a voyage asks first. Ctrl-C doesn't ask, and prints no
+  log.
+- A terminal under 80 by 24 takes no moves, since it can't show their previews. `q` quits at once.
