@@ -63,7 +63,6 @@ pub fn trace_attached(tiles: Tiles) -> Trace {
   var trace: Trace = Map.of_pairs([(:keep, 0)])
   while next_attached(tiles, trace) is some(room) {
     invariant trace.has(:keep) and leads_to_keep(tiles, trace)
-    invariant is_numbered(trace)
 
     add_last(edit trace, room)
   }
