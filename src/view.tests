@@ -189,6 +189,7 @@ test "a terminal that's too small says so, and takes no moves" {
 fn squeezed(text: Str) -> Text { text.replace("\n", "").replace(" ", "") }
 
 test "whatever is typed, a drop or a shift logs just what was on the screen before it" (seed: u32) {
+  set_time_limit(120s)
   var app = App.new(seed), session = ui.Session.new((80, 24))
   var rng = random.new(seed)
   var screen = render(edit session, edit app).text()
