@@ -1,5 +1,5 @@
 // The text under the castle: the chosen room, and a preview of each thing that can be done with it.
-import extra/tui { Frame, Run, Style }
+import extra/tui { Run, Style }
 import ./app { App }
 import ./castle { Castle }
 import ./palette
@@ -9,8 +9,15 @@ import ./voyage { Entry, Voyage }
 
 pub const height = 6
 
-// When there isn't space for every paragraph, those with the lowest `rank` get it.
-data Paragraph { rank: Int, runs: List<Run> }
+// With the row below it, where the keys usually are.
+pub const crowded_height = height + 1
+
+// When there isn't space for every paragraph, the later kinds are left out first. A preview never
+// is, since its key would still act.
+type Kind = preview | notice | detail | aside
+
+data Paragraph { kind: Kind, runs: List<Run> }
+data Wrapped { kind: Kind, rows: List<List<Run>> }
 
 fn run(text: Str, style: Style = palette.plain) -> Run { Run { text, style } }
 
@@ -59,11 +66,16 @@ fn describe(castle: Castle, room: Room) -> List<Run> {
 }
 
 fn ending(voyage: Voyage, score: Int) -> List<Paragraph> {
-  var out: List<Paragraph> = [Paragraph { rank: 0, runs: [run(story.arrival(score), palette.key)] }]
-  if story.ambition(score) is some(text) { out.push(Paragraph { rank: 1, runs: [run(text)] }) }
+  var out: List<Paragraph> = [
+    Paragraph { kind: :notice, runs: [run(story.arrival(score), palette.key)] },
+  ]
+  if story.ambition(score) is some(text) {
+    out.push(Paragraph { kind: :detail, runs: [run(text)] })
+  }
+
   if story.dearest_sacrifice(voyage) is some(entry) {
     lead = run("Your dearest sacrifice was for {entry.mountain.name}. ", palette.faint)
-    out.push(Paragraph { rank: 2, runs: [lead] + told(entry) })
+    out.push(Paragraph { kind: :aside, runs: [lead] + told(entry) })
   }
 
   out
@@ -75,37 +87,37 @@ fn paragraphs(app: App) -> List<Paragraph> {
   var out = List<Paragraph>()
   next = app.preview()
   if app.carried is some(room) {
-    out.push(Paragraph { rank: 2, runs: describe((next else app.voyage).castle, room) })
+    out.push(Paragraph { kind: :detail, runs: describe((next else app.voyage).castle, room) })
     if next is none and app.notice.is_empty() {
       out.push(Paragraph {
-        rank: 0,
+        kind: :notice,
         runs: [run("Carry it to a free square that touches the castle.")],
       })
     }
   } else if app.selected() is some(room) {
-    out.push(Paragraph { rank: 2, runs: describe(app.voyage.castle, room) })
+    out.push(Paragraph { kind: :detail, runs: describe(app.voyage.castle, room) })
     used: Voyage? = app.voyage.after(:use(room)) catch _ { none }
     if used is some(after) and after.log.last() is some(entry) {
-      out.push(Paragraph { rank: 3, runs: offer("u", entry) })
+      out.push(Paragraph { kind: :preview, runs: offer("u", entry) })
     }
   }
 
   if next is some(after) and after.log.last() is some(entry) {
     out.push(Paragraph {
-      rank: 0,
+      kind: :preview,
       runs: offer(if entry.move is :drop(_) { "d" } else { "s" }, entry),
     })
   }
 
   if not app.notice.is_empty() {
-    out.push(Paragraph { rank: 1, runs: [run(app.notice, palette.bad)] })
+    out.push(Paragraph { kind: :notice, runs: [run(app.notice, palette.bad)] })
   } else if app.voyage.log.last() is some(entry) {
     out.push(Paragraph {
-      rank: 4,
+      kind: :aside,
       runs: [run("Log: {story.as_text(story.tell(entry))}", palette.faint)],
     })
   } else {
-    out.push(Paragraph { rank: 4, runs: [run(welcome, palette.faint)] })
+    out.push(Paragraph { kind: :aside, runs: [run(welcome, palette.faint)] })
   }
 
   out
@@ -113,11 +125,24 @@ fn paragraphs(app: App) -> List<Paragraph> {
 
 const welcome = "Choose a room with the arrow keys, or press ? for the rules."
 
-pub fn draw_panel(edit frame: Frame, left: Int, top: Int, width: Size, app: App) {
-  var wrapped = paragraphs(app).map(paragraph => (paragraph.rank, tui.wrap(paragraph.runs, width)))
-  while wrapped.sum(((_, rows)) => rows.size) > height and wrapped.size > 1 {
-    wrapped.remove(wrapped.find_max_by(((rank, _)) => rank) else panic("it isn't empty"))
+fn fitted(take all: List<Wrapped>) -> List<Wrapped> {
+  // **A preview is never left out to make space.**
+  claim every paragraph in old all {
+    if paragraph.kind is :preview { result.has(paragraph) }
   }
 
-  for i, row in wrapped.flat_map(((_, rows)) => copy rows) { frame.put_row(left, top + i, row) }
+  for kind in [Kind.aside, :detail, :notice] {
+    space = if kind is :notice { crowded_height } else { height }
+    if all.sum(paragraph => paragraph.rows.size) > space {
+      all.retain(paragraph => paragraph.kind != kind)
+    }
+  }
+
+  all
+}
+
+// Returns more rows than `height` only if the previews and a notice need them.
+pub fn rows(app: App, width: Size) -> List<List<Run>> {
+  wrapped = paragraphs(app).map(one => Wrapped { kind: one.kind, rows: tui.wrap(one.runs, width) })
+  fitted(wrapped).flat_map(paragraph => copy paragraph.rows)
 }

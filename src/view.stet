@@ -128,8 +128,16 @@ fn draw(edit frame: Frame, app: App) {
   castle_art.draw_castle(edit frame, grid, app, next)
   balloon.draw_balloon(edit frame, left, balloon_top, outline, app.voyage, next)
   if app.fall is some(fall) { castle_art.draw_fall(edit frame, grid, fall, panel_top) }
-  panel.draw_panel(edit frame, left + 1, panel_top, width - 2, app)
-  draw_keys(edit frame, left + 1, panel_top + panel.height, app)
+  draw_panel(edit frame, left + 1, panel_top, app)
+}
+
+// A crowded panel takes the keys' row, unless that's asking a question. No key makes a move then.
+fn draw_panel(edit frame: Frame, left: Int, top: Int, app: App) {
+  rows = panel.rows(app, width - 2)
+  has_keys = rows.size <= panel.height or app.leaving is not none
+  shown = rows.first_items(if has_keys { panel.height } else { panel.crowded_height })
+  for i, row in shown { frame.put_row(left, top + i, row) }
+  if has_keys { draw_keys(edit frame, left, top + panel.height, app) }
 }
 
 fn draw_keys(edit frame: Frame, left: Int, row: Int, app: App) {

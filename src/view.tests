@@ -1,11 +1,11 @@
-// A Session runs the view with no terminal. These tests all play deal 1.
+// A Session runs the view with no terminal. These tests play deal 1, unless they name another.
 import random
 import ./rooms
 import ./story
 
 // By default this waits until whatever was dropped has fallen out of sight.
-fn frame_after(keys: Str, size: (Size, Size) = (80, 24), beats: Size = 14) -> Frame {
-  var app = App.new(1), session = ui.Session.new(size)
+fn frame_after(keys: Str, size: (Size, Size) = (80, 24), beats: Size = 14, deal: u32 = 1) -> Frame {
+  var app = App.new(deal), session = ui.Session.new(size)
   session.send_keys(keys, uses_alt: false)
   for _ in 0..beats {
     _ = render(edit session, edit app)
@@ -56,8 +56,8 @@ test "arrows and hjkl move the cursor, which stops at the edges" {
 }
 
 // The screen's words, however they're wrapped.
-fn words_after(keys: Str) -> Text {
-  screen_after(keys).replace("\n", " ").words().list().join(" ")
+fn words_after(keys: Str, deal: u32 = 1) -> Text {
+  frame_after(keys, deal: deal).text().replace("\n", " ").words().list().join(" ")
 }
 
 test "the chosen room says what it needs, where that comes from and what it likes" {
@@ -120,6 +120,30 @@ test "u uses a starred room, as it was offered" {
   expect words_after("u").contains("Log: {ball}") and words_after("u").contains("1 use left")
   expect highlighted_after("u")[3] == "18t✓ 17♥"
   expect screen_after("uu").contains("That room has been used")
+}
+
+test "a long drop preview leaves the use's preview on the screen" {
+  words = words_after("", deal: 80)
+  expect words.contains("u Hold a ball in the Ballroom: +4♥. More comfort: Cellar, Baths. d Throw")
+  expect words.contains("No food: Nursery.") and words.contains("q quit")
+}
+
+// In deal 363, this stokes the Boiler and goes to the Theatre, whose drop takes five rows to tell.
+const crowd_the_panel = "kkujjhh"
+
+test "a refusal beside six rows of previews takes the keys' row, until the cursor moves" {
+  previews = words_after(crowd_the_panel, deal: 363).cut_text("u Put on a play").1 else ""
+  (told, keys) = previews.cut_text(" d drop ")
+  expect told.contains("Its help is lost: Boiler.") and keys is not none
+
+  refused = words_after("{crowd_the_panel}c", deal: 363)
+  expect refused.ends_with("{told} The castle is too heavy to clear this peak.")
+  expect words_after("{crowd_the_panel}cl", deal: 363).ends_with("q quit")
+}
+
+test "a crowded panel doesn't hide the question about abandoning the voyage" {
+  words = words_after("{crowd_the_panel}cq", deal: 363)
+  expect words.ends_with("Orchard. y yes, abandon this voyage any other key sail on")
 }
 
 test "lift raises the limit, and a drop that would cost it says so" {
