@@ -1,9 +1,11 @@
 // The castle: the rooms that are still attached, their weight and balance, and which of them work.
+part castle_lemmas
+
 import ./board { Spot, keep_spot }
 import ./refusals { Refusal }
 import ./rooms { Room, Supply, likes, max_cheer, neighbor_bonus }
-import ./supplies { is_complete, leads_to_sources, receives, trace_working }
-import ./tiles { Tile, Tiles, Trace, are_neighbors, leads_to_keep, trace_attached }
+import ./supplies { can_supply, is_complete, leads_to_sources, receives, trace_working }
+import ./tiles { Tile, Tiles, Trace, are_neighbors, comes_before, leads_to_keep, trace_attached }
 
 pub type Castle { pub readonly tiles: Tiles, attached: Trace, working: Trace }
   // The keep stays on the balloon.
@@ -93,7 +95,7 @@ pub fn Castle.lacks(self, room: Room) -> List<Supply> {
 
 // Whether one room is giving the other something that it needs.
 pub fn Castle.supplies(self, giver: Room, room: Room) -> Bool {
-  @works(giver) and room.needs.any(supply => supplies.can_supply(@tiles, giver, room, supply))
+  @works(giver) and room.needs.any(supply => can_supply(@tiles, giver, room, supply))
 }
 
 pub fn Castle.room_at(self, spot: Spot) -> Room? {
@@ -197,9 +199,51 @@ pub fn Castle.shifted(self, room: Room, spot: Spot) -> Castle {
   castle
 }
 
-// Returns the castle with a ton off each of the room's neighbors, down to half of what it first
-// weighed.
+// Whether both castles have the same rooms on the same squares, and the same ones work.
+pub spec fn stand_alike(a: Castle, b: Castle) -> Bool {
+  every room: Room {
+    a.tiles.get(room)?.spot == b.tiles.get(room)?.spot and a.works(room) == b.works(room)
+  }
+}
+
+// Whether `after` has a ton off each of the room's neighbors that's above half of what it first
+// weighed, rounded up, and is otherwise the same.
+pub spec fn is_planed(before: Castle, after: Castle, room: Room) -> Bool {
+  stand_alike(before, after) and every other, was in before.tiles {
+    after.tiles.get(other) is some(now)
+      and now.cheer == was.cheer
+      and now.weight == was.weight - if before.can_plane(room, other) { 1 } else { 0 }
+  }
+}
+
+pub spec fn Castle.can_plane(self, room: Room, other: Room) -> Bool {
+  are_neighbors(@tiles, room, other)
+    and @tiles.get(other) is some(tile)
+    and 2 * (tile.weight - 1) >= other.weight
+}
+
+// Whether `after` has more cheer, up to 4, in each working neighbor that's a comfort to begin with,
+// and is otherwise the same.
+pub spec fn is_cheered(before: Castle, after: Castle, room: Room, cheer: Int) -> Bool {
+  stand_alike(before, after) and every other, was in before.tiles {
+    after.tiles.get(other) is some(now)
+      and now.weight == was.weight
+      and now.cheer
+        == if before.can_cheer(room, other) { min(was.cheer + cheer, 4) } else { was.cheer }
+  }
+}
+
+pub spec fn Castle.can_cheer(self, room: Room, other: Room) -> Bool {
+  are_neighbors(@tiles, room, other)
+    and @works(other)
+    and other.comfort > 0
+    and @tiles.get(other) is some(tile)
+    and tile.cheer < 4
+}
+
 pub fn Castle.planed_around(self, room: Room) -> Castle {
+  claim is_planed(self, result, room)
+
   var tiles = copy @tiles
   for other, edit tile in tiles {
     if are_neighbors(@tiles, room, other) and tile.weight > other.weight.ceil_div(2) {
@@ -207,11 +251,12 @@ pub fn Castle.planed_around(self, room: Room) -> Castle {
     }
   }
 
-  settle(tiles)
+  @with_tiles(tiles)
 }
 
-// Returns the castle with more cheer in each working neighbor that's a comfort to begin with.
 pub fn Castle.cheered_around(self, room: Room, cheer: u8) -> Castle {
+  claim is_cheered(self, result, room, cheer)
+
   var tiles = copy @tiles
   for other, edit tile in tiles {
     if @has_next_door(room, other) and other.comfort > 0 {
@@ -219,7 +264,20 @@ pub fn Castle.cheered_around(self, room: Room, cheer: u8) -> Castle {
     }
   }
 
-  settle(tiles)
+  @with_tiles(tiles)
+}
+
+// Returns the castle with other weights or cheer. Since no room moves, none falls or stops.
+fn Castle.with_tiles(self, tiles: Tiles) -> Castle {
+  proved require every room: Room { tiles.get(room)?.spot == @tiles.get(room)?.spot }
+  claim stand_alike(self, result)
+  claim every room: Room { result.tiles.get(room) == tiles.get(room) }
+
+  castle = settle(tiles)
+  proof all_stay(self, tiles, castle)
+  proof all_work(self, castle)
+  proof all_work(castle, self)
+  castle
 }
 
 // Builds a castle from rows of room names, with a dot for a free square. The last row is the bottom

@@ -1,12 +1,13 @@
 // A game from start to finish: the castle, the mountains ahead, and the log of the moves so far.
 import random
 import ./board { Spot }
-import ./castle { Castle }
+import ./castle { Castle, is_cheered, is_planed, stand_alike }
 import ./change { Change, tells_every_loss }
 import ./deal
 import ./mountains { Mountain, Route }
 import ./refusals { Refusal }
 import ./rooms { Room, use_of }
+import ./tiles { are_neighbors }
 
 pub const shifts_per_peak = 1
 pub const uses_per_peak = 2
@@ -85,6 +86,16 @@ pub spec fn Voyage.may_cross(self) -> Bool {
     and @castle.lean() - @leeway() <= mountain.weather.most_lean
 }
 
+// Whether `after` is the castle that using the room leaves. The amounts are those in NOTES.md.
+pub spec fn is_left_by_use(before: Castle, after: Castle, room: Room) -> Bool {
+  match room {
+    :joinery => is_planed(before, after, room)
+    :ballroom => is_cheered(before, after, room, 2)
+    :theatre | :kitchen => is_cheered(before, after, room, 1)
+    else => identical(after, before)
+  }
+}
+
 // Returns the voyage as it would be after the move. The preview is the last entry of that voyage's
 // log, and to make the move is to keep that voyage, so the two can't differ.
 pub fn Voyage.after(self, move: Move) -> Voyage {
@@ -106,6 +117,8 @@ pub fn Voyage.after(self, move: Move) -> Voyage {
   claim if succeeds and move is :shift(room, spot) {
     identical(result.castle, @castle.shifted(room, spot))
   }
+
+  claim if succeeds and move is :use(room) { is_left_by_use(@castle, result.castle, room) }
 
   // Only a room that works can be used, and only once before each peak.
   claim if succeeds and move is :use(room) {
@@ -160,6 +173,8 @@ pub fn Voyage.allows(self, move: Move) -> Bool {
 }
 
 fn Voyage.use(edit self, room: Room) {
+  claim if succeeds { is_left_by_use(old @castle, @castle, room) }
+
   if not @castle.has(room) { fail Refusal.not_aboard }
   use = use_of(room) else fail Refusal.no_use
   if not @castle.works(room) { fail Refusal.not_working }
@@ -179,6 +194,18 @@ fn Voyage.use(edit self, room: Room) {
 fn Voyage.refit(edit self, take castle: Castle) {
   if castle.tiles == @castle.tiles { fail Refusal.nothing_to_do }
   @castle = castle
+}
+
+// **A use does no harm.** No room falls, moves or stops, and none gains weight or loses comfort.
+// Only the rooms next door change at all.
+pub proof fn use_does_no_harm(before: Castle, after: Castle, used: Room, room: Room) {
+  require is_left_by_use(before, after, used)
+  claim stand_alike(before, after)
+  claim if before.has(room) { after.tiles[room].weight <= before.tiles[room].weight }
+  claim after.comfort_of(room) >= before.comfort_of(room)
+  claim are_neighbors(before.tiles, used, room) or after.tiles.get(room) == before.tiles.get(room)
+
+  proof castle.more_cheer_is_no_less_comfort(before, after, room)
 }
 
 // **You're never stuck.** Every other room can be dropped, and the bare keep clears any mountain.
