@@ -26,7 +26,7 @@ spec fn are_apart(tiles: Tiles) -> Bool {
   }
 }
 
-spec fn Castle.is_clear_of(self, spot: Spot) -> Bool {
+pub spec fn Castle.is_clear_of(self, spot: Spot) -> Bool {
   every room: Room {
     not (@tiles.get(room) is some(tile) and tile.spot.touches(spot))
   }
@@ -147,21 +147,21 @@ pub fn Castle.comfort_of(self, room: Room) -> Size {
 
 pub fn Castle.comfort(self) -> Int { Room.all.sum(room => @comfort_of(room)) }
 
+// The other rooms stay as they were, and one falls only if it touches nothing that's left.
+pub spec fn is_left_without(before: Castle, room: Room, rest: Castle) -> Bool {
+  not rest.has(room) and every other: Room {
+    if rest.has(other) {
+      rest.tiles.get(other) == before.tiles.get(other)
+    } else if other != room and before.tiles.get(other) is some(tile) {
+      rest.is_clear_of(tile.spot)
+    }
+  }
+}
+
 // Returns the castle that's left when this room is dropped.
 pub fn Castle.without(self, room: Room) -> Castle {
   claim succeeds == (@has(room) and room != :keep)
-  claim if succeeds { not result.has(room) }
-
-  // The other rooms stay as they were, and one falls only if it touches nothing that's left.
-  claim if succeeds {
-    every other: Room {
-      if result.has(other) {
-        result.tiles.get(other) == @tiles.get(other)
-      } else if other != room and @tiles.get(other) is some(tile) {
-        result.is_clear_of(tile.spot)
-      }
-    }
-  }
+  claim if succeeds { is_left_without(self, room, result) }
 
   if not @has(room) { fail Refusal.not_aboard }
   if room == :keep { fail Refusal.keep_stays }
@@ -173,6 +173,12 @@ pub fn Castle.without(self, room: Room) -> Castle {
 
 // Returns the castle that's left when this room is moved to a free square.
 pub fn Castle.shifted(self, room: Room, spot: Spot) -> Castle {
+  // It can go to any free square beside a room that would stay up without it, and nowhere else.
+  claim if not @has(room) or room == :keep { fails }
+  claim if @without(room) returns rest {
+    succeeds == (@room_at(spot) is none and not rest.is_clear_of(spot))
+  }
+
   claim if succeeds {
     @has(room) and result.tiles.get(room) == Tile { ..@tiles[room], spot }
   }
@@ -195,6 +201,12 @@ pub fn Castle.shifted(self, room: Room, spot: Spot) -> Castle {
   var tiles = copy @tiles
   tiles[room] = Tile { ..tile, spot }
   castle = settle(tiles)
+  prove every rest: Castle {
+    if is_left_without(self, room, rest) { castle.has(room) == not rest.is_clear_of(spot) }
+  } by {
+    held_by_the_rest(self, room, spot, tiles, castle, rest)
+  }
+
   if not castle.has(room) { fail Refusal.in_midair }
   castle
 }
@@ -243,6 +255,7 @@ pub spec fn Castle.can_cheer(self, room: Room, other: Room) -> Bool {
 
 pub fn Castle.planed_around(self, room: Room) -> Castle {
   claim is_planed(self, result, room)
+  claim (result.tiles != @tiles) == any other: Room { @can_plane(room, other) }
 
   var tiles = copy @tiles
   for other, edit tile in tiles {
@@ -256,6 +269,9 @@ pub fn Castle.planed_around(self, room: Room) -> Castle {
 
 pub fn Castle.cheered_around(self, room: Room, cheer: u8) -> Castle {
   claim is_cheered(self, result, room, cheer)
+  claim if cheer > 0 {
+    (result.tiles != @tiles) == any other: Room { @can_cheer(room, other) }
+  }
 
   var tiles = copy @tiles
   for other, edit tile in tiles {
@@ -272,11 +288,13 @@ fn Castle.with_tiles(self, tiles: Tiles) -> Castle {
   proved require every room: Room { tiles.get(room)?.spot == @tiles.get(room)?.spot }
   claim stand_alike(self, result)
   claim every room: Room { result.tiles.get(room) == tiles.get(room) }
+  claim (result.tiles == @tiles) == every room: Room { tiles.get(room) == @tiles.get(room) }
 
   castle = settle(tiles)
   proof all_stay(self, tiles, castle)
   proof all_work(self, castle)
   proof all_work(castle, self)
+  proof same_tiles(castle.tiles, @tiles)
   castle
 }
 

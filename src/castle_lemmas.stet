@@ -1,38 +1,39 @@
 // Lemmas that compare two castles. Each follows one castle's trace, a room at a time.
 part of castle
 
-// Whether the rooms of `before`, as far as place `last` in its trace, have their squares in
-// `tiles`.
-spec fn are_unmoved(before: Castle, tiles: Tiles, last: Size) -> Bool {
-  every room, place in before.attached {
-    if place <= last { tiles.get(room)?.spot == before.tiles.get(room)?.spot }
-  }
+spec fn is_unmoved(a: Castle, b: Castle, room: Room) -> Bool {
+  a.tiles.get(room)?.spot == b.tiles.get(room)?.spot
 }
 
-proof fn stays(before: Castle, tiles: Tiles, after: Castle, room: Room) {
-  require is_left_of(after, tiles) and before.has(room)
-  require tiles.get(room)?.spot == before.tiles.get(room)?.spot
+spec fn is_unmoved_or_cut_off(a: Castle, b: Castle, room: Room) -> Bool {
+  is_unmoved(a, b, room) or a.tiles.get(room) is some(tile) and b.is_clear_of(tile.spot)
+}
+
+// If `b` has the rooms that `a` traced before this one, it has something to hold this one up.
+proof fn has_a_hold(a: Castle, b: Castle, room: Room) {
+  require a.has(room)
   require every other: Room {
-    if comes_before(before.attached, other, room) {
-      after.tiles.get(other)?.spot == before.tiles.get(other)?.spot
-    }
+    if comes_before(a.attached, other, room) { is_unmoved(a, b, other) }
   }
 
-  claim after.has(room)
+  claim room == :keep or not b.is_clear_of(a.tiles[room].spot)
 }
 
-// A room doesn't fall while it, and the rooms between it and the keep, stay where they are.
-proof fn stay_up_to(before: Castle, tiles: Tiles, after: Castle, last: Size) {
-  require is_left_of(after, tiles) and are_unmoved(before, tiles, last)
-  claim every room, place in before.attached {
-    if place <= last { after.has(room) }
+// A room isn't cut off while the rooms between it and the keep stay where they are.
+proof fn stay_up_to(a: Castle, b: Castle, count: Int) {
+  require every room, place in a.attached {
+    if place < count { is_unmoved_or_cut_off(a, b, room) }
   }
 
-  if last > 0 { stay_up_to(before, tiles, after, last - 1) }
-  prove every room, place in before.attached {
-    if place <= last { after.has(room) }
+  claim every room, place in a.attached {
+    if place < count { is_unmoved(a, b, room) }
+  }
+
+  if count > 0 { stay_up_to(a, b, count - 1) }
+  prove every room, place in a.attached {
+    if place < count { is_unmoved(a, b, room) }
   } by {
-    stays(before, tiles, after, room)
+    has_a_hold(a, b, room)
   }
 }
 
@@ -43,7 +44,35 @@ proof fn all_stay(before: Castle, tiles: Tiles, after: Castle) {
     if before.has(room) { after.has(room) }
   }
 
-  stay_up_to(before, tiles, after, Size.largest())
+  prove every room: Room {
+    is_unmoved_or_cut_off(before, after, room) or not before.has(room)
+  }
+
+  stay_up_to(before, after, Int.max_value())
+  prove every room: Room {
+    if before.has(room) { is_unmoved(before, after, room) }
+  }
+}
+
+// `rest` is what stays up without the room, and `after` is what stays up with it at `spot`.
+proof fn held_by_the_rest(
+  before: Castle,
+  room: Room,
+  spot: Spot,
+  tiles: Tiles,
+  after: Castle,
+  rest: Castle,
+) {
+  require is_left_without(before, room, rest) and is_left_of(after, tiles)
+  require tiles.get(room)?.spot == spot
+  require every other: Room { other == room or tiles.get(other) == before.tiles.get(other) }
+  claim after.has(room) == not rest.is_clear_of(spot)
+
+  all_stay(rest, tiles, after)
+  if after.attached.get(room) is some(place) {
+    stay_up_to(after, rest, place)
+    has_a_hold(after, rest, room)
+  }
 }
 
 spec fn have_same_squares(a: Castle, b: Castle) -> Bool {
@@ -112,4 +141,8 @@ pub proof fn more_cheer_is_no_less_comfort(a: Castle, b: Castle, room: Room) {
   prove every other: Room { a.has_next_door(room, other) == b.has_next_door(room, other) }
   prove likes(room).count(other => a.has_next_door(room, other))
     == likes(room).count(other => b.has_next_door(room, other))
+}
+
+proof fn same_tiles(a: Tiles, b: Tiles) {
+  claim (a == b) == every room: Room { a.get(room) == b.get(room) }
 }

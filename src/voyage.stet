@@ -35,9 +35,17 @@ pub type Voyage {
   pub readonly log: List<Entry> = [],
 }
   claim @crossed <= @route.mountains.size
-  claim @used.size <= uses_per_peak
+  // Two rooms at most are used before a peak, and neither twice.
+  claim @used.size <= 2
+  claim if @used.size == 2 { @used[0] != @used[1] }
+  // Shifts can't be saved up, and only the Crane gives more.
+  claim @shifts_left <= if @used.has(:crane) { 3 } else { 1 }
 
-pub fn Voyage.new(take route: Route, take castle: Castle) -> Voyage { Voyage { route, castle } }
+pub fn Voyage.new(take route: Route, take castle: Castle) -> Voyage {
+  claim result.crossed == 0 and result.shifts_left == 1 and result.used.is_empty()
+
+  Voyage { route, castle }
+}
 
 pub fn Voyage.deal(seed: u32) -> Voyage {
   var rng = random.new(seed)
@@ -50,7 +58,11 @@ pub fn Voyage.ahead(self) -> Mountain? { copy @route.mountains.get(@crossed) }
 
 pub fn Voyage.has_arrived(self) -> Bool { @crossed == @route.mountains.size }
 
-pub fn Voyage.uses_left(self) -> Size { uses_per_peak - @used.size }
+pub fn Voyage.uses_left(self) -> Size {
+  claim result == 2 - @used.size
+
+  uses_per_peak - @used.size
+}
 
 // Whether the room is helping with the next peak. It has to go on working until the castle is over.
 pub fn Voyage.is_helping(self, room: Room) -> Bool {
@@ -86,6 +98,16 @@ pub spec fn Voyage.may_cross(self) -> Bool {
     and @castle.lean() - @leeway() <= mountain.weather.most_lean
 }
 
+// A room has to work, and is used once at most. One that acts on its neighbors has to change one.
+pub spec fn Voyage.may_use(self, room: Room) -> Bool {
+  @castle.works(room) and not @used.has(room) and @used.size < 2 and match room {
+    :boiler | :dynamo | :lookout | :ballast | :crane => true
+    :joinery => any other: Room { @castle.can_plane(room, other) }
+    :ballroom | :theatre | :kitchen => any other: Room { @castle.can_cheer(room, other) }
+    else => false
+  }
+}
+
 // Whether `after` is the castle that using the room leaves. The amounts are those in NOTES.md.
 pub spec fn is_left_by_use(before: Castle, after: Castle, room: Room) -> Bool {
   match room {
@@ -113,17 +135,42 @@ pub fn Voyage.after(self, move: Move) -> Voyage {
     succeeds == (not @has_arrived() and @castle.has(room) and room != :keep)
   }
 
+  // **A shift or a use is never refused without cause, or allowed without one to spend.**
+  claim if move is :shift(room, _) and (room == :keep or not @castle.has(room)) { fails }
+  claim if move is :shift(room, spot) and @castle.without(room) returns rest {
+    succeeds
+      == (not @has_arrived()
+        and @shifts_left > 0
+        and @castle.room_at(spot) is none
+        and not rest.is_clear_of(spot))
+  }
+
+  claim if move is :use(room) { succeeds == (not @has_arrived() and @may_use(room)) }
+
+  // Each peak brings one shift and two uses, and the Crane gives two more shifts.
+  claim if succeeds {
+    result.shifts_left == match move {
+      :cross => 1
+      :shift(_, _) => @shifts_left - 1
+      :use(:crane) => @shifts_left + 2
+      :use(_) | :drop(_) => @shifts_left
+    }
+  }
+
+  claim if succeeds {
+    match move {
+      :cross => result.used.is_empty()
+      :use(room) => result.used == @used + [room]
+      :shift(_, _) | :drop(_) => result.used == @used
+    }
+  }
+
   claim if succeeds and move is :drop(room) { identical(result.castle, @castle.without(room)) }
   claim if succeeds and move is :shift(room, spot) {
     identical(result.castle, @castle.shifted(room, spot))
   }
 
   claim if succeeds and move is :use(room) { is_left_by_use(@castle, result.castle, room) }
-
-  // Only a room that works can be used, and only once before each peak.
-  claim if succeeds and move is :use(room) {
-    @castle.works(room) and not @used.has(room) and result.used.has(room)
-  }
 
   // **The log gains one entry, which tells every loss.**
   claim if succeeds {
@@ -173,6 +220,7 @@ pub fn Voyage.allows(self, move: Move) -> Bool {
 }
 
 fn Voyage.use(edit self, room: Room) {
+  claim succeeds == (old self).may_use(room)
   claim if succeeds { is_left_by_use(old @castle, @castle, room) }
 
   if not @castle.has(room) { fail Refusal.not_aboard }
