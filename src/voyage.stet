@@ -66,16 +66,28 @@ pub fn Voyage.uses_left(self) -> Size {
 
 // Whether the room is helping with the next peak. It has to go on working until the castle is over.
 pub fn Voyage.is_helping(self, room: Room) -> Bool {
+  claim result
+    == (room is :boiler | :dynamo | :lookout | :ballast and @used.has(room) and @castle.works(room))
+
   @used.has(room) and @castle.works(room) and use_of(room) is some(:lift(_) | :steady(_))
+}
+
+spec fn Voyage.help_from(self, room: Room, amount: Int) -> Int {
+  if @used.has(room) and @castle.works(room) { amount } else { 0 }
 }
 
 // The tons that the castle may carry beyond the next mountain's limit.
 pub fn Voyage.lift(self) -> Size {
+  // **Each room helps only while it works,** whatever the other one does.
+  claim result == @help_from(:boiler, 8) + @help_from(:dynamo, 5) + @help_from(:lookout, 3)
+
   @used.sum(room => if @is_helping(room) and use_of(room) is some(:lift(tons)) { tons } else { 0 })
 }
 
 // How far the castle may lean beyond what the weather allows, either way.
 pub fn Voyage.leeway(self) -> Size {
+  claim result == @help_from(:ballast, 15)
+
   @used.sum(room => if @is_helping(room) and use_of(room) is some(:steady(by)) { by } else { 0 })
 }
 
@@ -180,12 +192,19 @@ pub fn Voyage.after(self, move: Move) -> Voyage {
       and tells_every_loss(result.log[@log.size].change, @castle, result.castle)
   }
 
-  // A room that stops helping with the peak is named too.
+  // The entry's totals are the real ones, and its words are worked out from the real castle.
+  claim if succeeds and result.log.last() is some(entry) {
+    entry.change.weight_lost == @castle.weight() - result.castle.weight()
+      and entry.change.comfort_lost == @castle.comfort() - result.castle.comfort()
+      and identical(entry.castle.value, result.castle)
+      and entry.mountain == @route.mountains[@crossed]
+  }
+
+  // The rooms that stop helping with the peak are named too, and no others.
   claim if succeeds and move is not :cross {
     every room: Room {
-      if @is_helping(room) and not result.is_helping(room) {
-        result.log[@log.size].help_lost.has(room)
-      }
+      result.log[@log.size].help_lost.has(room)
+        == (@is_helping(room) and not result.is_helping(room))
     }
   }
 

@@ -81,6 +81,25 @@ test "lift carries the castle over the limit, but is lost with the boiler's wate
   expect dry.lift() == 0 and dry.log.last()?.help_lost == [:boiler]
 }
 
+test "a room that stops takes its own help away, and leaves the other's" {
+  voyage = trip(["lookout ballast dynamo", "cistern keep boiler"], 50)
+  both = voyage.after(:use(:boiler)).after(:use(:lookout))
+  expect both.lift() == 8 + 3
+  expect both.after(:drop(:lookout)).lift() == 8 and both.after(:drop(:cistern)).lift() == 3
+
+  cold = voyage.after(:use(:dynamo)).after(:use(:ballast)).after(:drop(:cistern))
+  expect cold.lift() == 0 and cold.leeway() == 15 and cold.log.last()?.help_lost == [:dynamo]
+}
+
+test "a room helps again once a shift starts it again" {
+  voyage = trip(["mill crane . . .", ". hearth keep dynamo ."], 50).after(:use(:crane))
+  far = voyage
+    .after(:use(:dynamo))
+    .after(:shift(:dynamo, at(4, 3)))
+    .after(:shift(:hearth, at(1, 3)))
+  expect far.lift() == 0 and far.after(:shift(:hearth, at(5, 3))).lift() == 5
+}
+
 test "the ballast widens the balance, while it's aboard" {
   steadied = trip(["ballast keep ballroom"], 50, :west_wind).after(:use(:ballast))
   expect steadied.lean_range(steadied.route.mountains[0]) == (-35, 15)
