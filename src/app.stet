@@ -35,6 +35,17 @@ pub type App {
 }
   // Undo never takes the castle back over a mountain.
   claim every before in @earlier { before.crossed == @voyage.crossed }
+  // **Every move is remembered for undo,** and nothing but a move or an undo changes the voyage.
+  claim every method except [undo] {
+    if @voyage.log.size == old @voyage.log.size {
+      identical(@voyage, old @voyage) and identical(@earlier, old @earlier)
+    } else if @voyage.crossed == old @voyage.crossed {
+      @voyage.log.size == old @voyage.log.size + 1
+        and identical(@earlier, old @earlier + [old @voyage])
+    } else {
+      @voyage.crossed == old @voyage.crossed + 1 and @earlier.is_empty()
+    }
+  }
 
 // It's short enough to read off the screen and tell to a friend.
 pub fn random_seed() -> u32 { u32(Random.below(100_000)) }
@@ -59,6 +70,11 @@ pub fn App.preview(self) -> Voyage? {
   @voyage.after(try @pending()) catch _ { none }
 }
 
+// The voyage as it would be after using the chosen room, if that can be done.
+pub fn App.use_preview(self) -> Voyage? {
+  @voyage.after(:use(try @selected())) catch _ { none }
+}
+
 pub fn App.move_cursor(edit self, right: i8, down: i8) {
   @notice = ""
   if @cursor.moved(right, down) is some(spot) { @cursor = spot }
@@ -74,6 +90,11 @@ pub fn App.confirm(edit self) {
 }
 
 pub fn App.pick_up(edit self) {
+  // A room that could be shifted can be picked up.
+  claim if @selected() is some(room) and room != :keep and @voyage.shifts_left > 0 {
+    @voyage.has_arrived() or @carried == room
+  }
+
   room = @selected() else return @refuse(no_room)
   if @voyage.has_arrived() { return @refuse(Refusal.arrived.message) }
   if room == :keep { return @refuse(Refusal.keep_stays.message) }
@@ -89,14 +110,27 @@ pub fn App.put_back(edit self) {
 }
 
 pub fn App.use(edit self) {
+  claim identical(@voyage, (old self).use_preview() else old @voyage)
+
   room = @selected() else return @refuse(no_room)
   @play(:use(room))
 }
 
-pub fn App.cross(edit self) { @play(:cross) }
+pub fn App.cross(edit self) {
+  claim @voyage.crossed == old @voyage.crossed + if (old @voyage).may_cross() { 1 } else { 0 }
+
+  @play(:cross)
+}
 
 pub fn App.undo(edit self) {
   claim @voyage.crossed == old @voyage.crossed
+
+  // **Undo gives back exactly the voyage before the last move,** and keeps the ones before that.
+  claim if (old @earlier).is_empty() {
+    identical(@voyage, old @voyage) and @earlier.is_empty()
+  } else {
+    identical(@earlier + [@voyage], old @earlier)
+  }
 
   @voyage = @earlier.pop() else return @refuse("There's nothing to undo since the last peak.")
   @fall = none

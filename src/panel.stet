@@ -96,8 +96,7 @@ fn paragraphs(app: App) -> List<Paragraph> {
     }
   } else if app.selected() is some(room) {
     out.push(Paragraph { kind: :detail, runs: describe(app.voyage.castle, room) })
-    used: Voyage? = app.voyage.after(:use(room)) catch _ { none }
-    if used is some(after) and after.log.last() is some(entry) {
+    if app.use_preview() is some(after) and after.log.last() is some(entry) {
       out.push(Paragraph { kind: :preview, runs: offer("u", entry) })
     }
   }
