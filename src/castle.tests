@@ -1,4 +1,5 @@
 import random
+import ./model { Model }
 
 fn at(column: board.Column, row: board.Row) -> Spot { Spot { column, row } }
 
@@ -112,44 +113,6 @@ test "a room that has stopped gives no comfort, to itself or to its neighbors" {
   expect dry.comfort_of(:bedroom) == 6 and dry.comfort_of(:baths) == 0
 }
 
-// A plain model, from the words of the spec. It calls nothing of the castle's.
-
-fn model_steps(tiles: Tiles, a: Room, b: Room) -> Int {
-  (from, to) = (tiles[a].spot, tiles[b].spot)
-  (from.column - to.column).abs() + (from.row - to.row).abs()
-}
-
-fn model_attached(tiles: Tiles) -> List<Room> {
-  var found: List<Room> = [:keep]
-  for _ in Room.all {
-    found = Room.all.filter(room => {
-      room == :keep or tiles.has(room) and found.any(other => model_steps(tiles, room, other) <= 1)
-    })
-  }
-
-  found
-}
-
-fn model_working(tiles: Tiles) -> List<Room> {
-  attached = model_attached(tiles)
-  var found = List<Room>()
-  for _ in Room.all {
-    found = attached.filter(room => room.needs.all(supply => {
-      found.any(giver => giver.gives == supply and model_steps(tiles, room, giver) <= giver.reach)
-    }))
-  }
-
-  found
-}
-
-fn model_comfort(tiles: Tiles) -> Int {
-  lit = model_working(tiles)
-  lit.sum(room => {
-    liked = lit.filter(other => likes(room).has(other) and model_steps(tiles, room, other) == 1)
-    room.comfort + 2 * liked.size
-  })
-}
-
 // All thirty rooms, thrown at the board.
 fn scattered(seed: u32) -> Tiles {
   var spots =
@@ -169,9 +132,10 @@ test "any castle agrees with the model, as it's taken apart" (seed: u32, drops: 
   var tiles = scattered(seed)
   var castle = Castle.of(tiles) else panic("the rooms overlap")
   for room in drops {
-    attached = model_attached(tiles)
-    expect aboard(castle) == attached and working(castle) == model_working(tiles)
-    expect castle.comfort() == model_comfort(tiles)
+    model = Model(tiles)
+    attached = model.aboard()
+    expect aboard(castle) == attached and working(castle) == model.working
+    expect castle.comfort() == model.comfort()
     expect castle.weight() == attached.sum(one => one.weight)
     expect castle.lean() == attached.sum(one => one.weight * (tiles[one].spot.column - 4))
     if room == :keep or not attached.has(room) { continue }

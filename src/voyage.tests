@@ -1,4 +1,5 @@
 import ./board
+import ./model { Model }
 import ./mountains { Limit, Weather }
 
 fn at(column: board.Column, row: board.Row) -> Spot { Spot { column, row } }
@@ -170,4 +171,55 @@ test "whatever has been played, dropping rooms gets there" (seed: u8, moves: Lis
 
   for _ in voyage.crossed..7 { voyage = voyage.after(:cross) }
   expect voyage.has_arrived()
+}
+
+fn expect_same(voyage: Voyage, model: Model) {
+  castle = voyage.castle
+  expect castle.tiles == model.tiles
+  expect Room.all.filter(room => castle.works(room)) == model.working
+  expect Room.all.map(room => castle.comfort_of(room))
+    == Room.all.map(room => model.comfort_of(room))
+  expect (castle.weight(), castle.lean()) == (model.weight(), model.lean())
+  expect (voyage.shifts_left, voyage.uses_left()) == (model.shifts_left(), model.uses_left())
+  expect voyage.ahead() == model.ahead.first()
+  if voyage.ahead() is some(peak) {
+    expect voyage.max_weight(peak) == model.max_weight()
+    expect voyage.lean_range(peak) == model.lean_range() and voyage.score() is none
+  } else {
+    expect voyage.score() == model.comfort()
+  }
+}
+
+// Plays random moves in the game and in the model, and expects them to agree after each.
+fn played_beside_the_model(seed: u32) -> Voyage {
+  var voyage = Voyage.deal(seed), rng = random.new(seed)
+  var model = Model(voyage.castle.tiles, voyage.route.mountains)
+  for _ in 0..150 {
+    move = model.some_move(edit rng)
+    next = model.after(move)
+    expect voyage.allows(move) == (next is not none)
+    model = next else continue
+    voyage = voyage.after(move)
+    expect_same(voyage, model)
+  }
+
+  voyage
+}
+
+test "any voyage agrees with the model" (seed: u32) {
+  set_time_limit(120s)
+  _ = played_beside_the_model(seed)
+}
+
+test "those voyages make every kind of move, lose help, restart rooms and arrive" {
+  set_time_limit(120s)
+  voyages = List.filled_by(8, seed => played_beside_the_model(u32(seed)))
+  log = voyages.flat_map(voyage => copy voyage.log)
+  expect Room.all.all(
+    room => log.any(entry => entry.move == :use(room)) == (use_of(room) is not none)
+  )
+  expect log.any(entry => entry.move is :shift(_, _) and not entry.change.gone.is_empty())
+  expect log.any(entry => not entry.change.restarted.is_empty())
+  expect log.any(entry => not entry.help_lost.is_empty())
+  expect voyages.any(voyage => voyage.score() is some(score) and score > 20)
 }
