@@ -73,13 +73,17 @@ pub fn Model.comfort_of(self, room: Room) -> Int {
 
 pub fn Model.comfort(self) -> Int { @working.sum(room => @comfort_of(room)) }
 
-pub fn Model.has_used(self, room: Room) -> Bool { @since_peak.has(:use(room)) }
+pub fn Model.used(self) -> List<Room> {
+  @since_peak.filter_map(move => if move is :use(room) { room } else { none })
+}
+
+pub fn Model.has_used(self, room: Room) -> Bool { @used().has(room) }
 
 pub fn Model.shifts_left(self) -> Int {
   (if @has_used(:crane) { 3 } else { 1 }) - @since_peak.count(move => move is :shift(_, _))
 }
 
-pub fn Model.uses_left(self) -> Int { 2 - @since_peak.count(move => move is :use(_)) }
+pub fn Model.uses_left(self) -> Int { 2 - @used().size }
 
 pub fn Model.helps(self, room: Room) -> Bool {
   room is :boiler | :dynamo | :lookout | :ballast and @has_used(room) and @working.has(room)

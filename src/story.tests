@@ -1,5 +1,7 @@
+import random
 import ./board { Spot }
 import ./castle { Castle }
+import ./model { Model }
 import ./mountains { Mountain, Route }
 import ./voyage { Move }
 
@@ -59,6 +61,64 @@ test "the words name every room that a move leaves worse off" (seed: u8, moves: 
     }
 
     voyage = next
+  }
+}
+
+// The sentences that should follow the move's first one, by the model.
+fn knock_on_effects(move: Move, was: Model, now: Model) -> List<Text> {
+  stopped = now.aboard().filter(room => was.working.has(room) and not now.working.has(room))
+  running = now.working.filter(room => was.working.has(room))
+  var lists: List<(Text, List<Room>)> = [
+    ("Cut off", was.aboard().filter(room => not now.tiles.has(room) and move != :drop(room))),
+  ]
+  for supply in Supply.all {
+    lacking =
+      stopped.filter(room => room.needs.first_where(need => now.lacks(room, need)) == supply)
+    lists.push(("No {supply.name}", lacking))
+  }
+
+  lists += [
+    ("Its help is lost", was.used().filter(room => was.helps(room) and not now.working.has(room))),
+    ("Less comfort", running.filter(room => now.comfort_of(room) < was.comfort_of(room))),
+    ("Working again", now.working.filter(room => not was.working.has(room))),
+    ("More comfort", running.filter(room => now.comfort_of(room) > was.comfort_of(room))),
+  ]
+
+  lists.retain(((_, rooms)) => not rooms.is_empty())
+  lists.map(((label, rooms)) => "{label}: {rooms.map(room => Text(room.title)).join(", ")}.")
+}
+
+// The figures that should end the move's first sentence, by the model.
+fn totals(move: Move, was: Model, now: Model) -> Text {
+  (tons, comfort) = (now.weight() - was.weight(), now.comfort() - was.comfort())
+  var figures = List<Text>()
+  if tons != 0 { figures.push("{tons}t") }
+  if comfort != 0 {
+    figures.push("{if comfort > 0 { "+" } else { "" }}{comfort}♥")
+  }
+
+  match move {
+    :cross => "{now.weight()}t and {now.comfort()}♥ aboard."
+    :use(:boiler | :dynamo | :lookout) =>
+      "{now.max_weight() - was.max_weight()}t of lift for this peak."
+    :use(:ballast) => "15 more lean either way for this peak."
+    :use(:crane) => "2 more shifts."
+    else => if figures.is_empty() { "" } else { "{figures.join(", ")}." }
+  }
+}
+
+test "a move's words have the model's totals, and each loss and gain under its label" (seed: u32) {
+  set_time_limit(120s)
+  var voyage = Voyage.deal(seed), rng = random.new(seed)
+  var model = Model(voyage.castle.tiles, voyage.route.mountains)
+  for _ in 0..100 {
+    move = model.some_move(edit rng)
+    next = model.after(move) else continue
+    voyage = voyage.after(move)
+    told = tell(voyage.log[voyage.log.size - 1]).map(sentence => copy sentence.text)
+    expect (told[0].cut_text(": ").1 else "") == totals(move, model, next)
+    expect told[1..] == knock_on_effects(move, model, next)
+    model = next
   }
 }
 
