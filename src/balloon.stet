@@ -48,11 +48,16 @@ fn draw_level(
   peak: Mountain,
 ) {
   (least, most) = voyage.lean_range(peak)
+
+  // The safe stretch includes the Ballast's help. If the move loses that and then leans too far,
+  // its mark goes as far past the stretch as it would be past the narrower one.
+  lost = if next.is_balanced_for(peak) { 0 } else { voyage.leeway() - next.leeway() }
+  next_lean = next.castle.lean() + next.castle.lean().sign() * lost
   for cell in -level_reach..=level_reach {
     is_safe = level_cell(least, least, most) <= cell <= level_cell(most, least, most)
     mark = if cell == level_cell(voyage.castle.lean(), least, most) {
       "●"
-    } else if cell == level_cell(next.castle.lean(), least, most) {
+    } else if cell == level_cell(next_lean, least, most) {
       "○"
     } else if cell == 0 {
       "┼"

@@ -152,6 +152,12 @@ test "lift raises the limit, and a drop that would cost it says so" {
   expect screen_after("khuhhd").contains("max 148t")
 }
 
+test "a drop that loses the Ballast's help isn't marked as safe by that help" {
+  screen = screen_after("hhhkkkdlljjdllllllku")
+  expect screen.contains("calm: ◄35 to 35►") and screen.contains("Lean 21► → ◄27!")
+  expect screen.contains("█○·────────────┼──────●─────··█")
+}
+
 test "z takes back a drop, a shift or a use, but not a crossing" {
   expect screen_after("udzz") == screen_after("")
   expect screen_after("{carry_pump}sz") == screen_after("hhhkl")
