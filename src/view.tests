@@ -215,6 +215,26 @@ test "a terminal that's too small says so, and takes no moves" {
   expect frame.text().contains("Please enlarge") and app.voyage.log.is_empty()
 }
 
+test "no key makes a move while the previews are covered, or a question is open" {
+  cover = each("\t", "?", "n", "q")
+  var app = App.new(1), session = ui.Session.new((80, 24))
+
+  // After this drop, the cursor is on the Dynamo, and any of these keys would otherwise act.
+  session.send_keys("dl{cover}{each("d", "s", "u", "z", "c")}", uses_alt: false)
+  _ = render(edit session, edit app)
+  expect app.voyage.log.size == 1 and app.carried is none
+}
+
+test "q quits at once on a terminal that's too small, even in the middle of a voyage" {
+  var app = App.new(1), session = ui.Session.new((80, 24))
+  session.send_keys("d")
+  _ = render(edit session, edit app)
+  session.resize((79, 24))
+  session.send_keys("q")
+  _ = render(edit session, edit app)
+  expect app.is_under_way() and session.has_quit()
+}
+
 // Leaves out the spaces, since a line may break at other places too.
 fn squeezed(text: Str) -> Text { text.replace("\n", "").replace(" ", "") }
 
