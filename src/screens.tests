@@ -165,8 +165,17 @@ fn expect_figures(screen: Screen, now: Model, next: Model) {
     "{shifts.with_noun("shift", "shifts")}, {uses.with_noun("use", "uses")} left",
   ]
 
+  expect_load_color(screen, now)
+  if next.weight() != now.weight() { expect_load_color(screen, next) }
   expect_on_level(screen, '●', now)
   if screen.has("○") { expect_on_level(screen, '○', next) }
+}
+
+fn expect_load_color(screen: Screen, model: Model) {
+  load =
+    screen.frame.runs()[screen.balloon_row()].first_where(run => run.text == "{model.weight()}t")
+  expected = if model.weight() <= model.max_weight() { palette.good } else { palette.bad }
+  expect load?.style.color == expected.color
 }
 
 // The mark is on the side that the castle leans to, and on the safe stretch if it's balanced.
