@@ -44,10 +44,6 @@ proof fn all_stay(before: Castle, tiles: Tiles, after: Castle) {
     if before.has(room) { after.has(room) }
   }
 
-  prove every room: Room {
-    is_unmoved_or_cut_off(before, after, room) or not before.has(room)
-  }
-
   stay_up_to(before, after, Int.max_value())
   prove every room: Room {
     if before.has(room) { is_unmoved(before, after, room) }
