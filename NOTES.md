@@ -43,6 +43,8 @@ SPEC.md is a brief, so these were decided without the owner.
   adds 1. A room can gain 4 in all, and keeps it after the host has gone.
 - The first mountain is always calm, and every mountain allows a level castle.
 - A deal starts with all thirty rooms working, at least 128 comfort and a lean of at most 10.
+- While a drop or a shift is previewed, the other tiles are marked as they would be after it, and
+  the level's ○ is on the safe stretch only if the castle would then be balanced.
 - A preview is never left out to make space. The last log line goes first, then the room's
   description, and then the row of keys. A refusal's words go only if the previews fill that row too.
 - Quitting or dealing again in the middle of a voyage asks first. Ctrl-C doesn't ask, and prints no

@@ -43,21 +43,39 @@ room, and the screen shows at once what dropping it would cost. The other keys a
 line, and `?` gives the rules. The log is printed when you quit. Nothing is saved.
 
 ## What's proved
+These are about the game's rules, for every move that returns. None is about what's drawn, and it
+isn't proved that the program never panics.
 - Weight and lean are exact sums over the rooms aboard, and each of those is joined to the keep.
 - A drop or a shift leaves every other room where it was, unless it touches nothing that's left.
 - A room works exactly when each of its supplies traces back to a source. Once the last source has
-  gone, nothing that needs a supply works.
+  gone, nothing that needs a supply works. How far a supply reaches is only tested.
+- Each peak brings one shift and two uses, the Crane gives two more shifts, and none can be saved up.
+- While you have a shift, any room but the keep can go to any free square beside a room that would
+  stay up without it, and nowhere else.
+- While you have a use, any working room that has one can be used, once before each peak, unless
+  it acts on its neighbors and would change none of them. No other use is accepted.
+- A use makes no room fall, move, stop, gain weight or lose comfort. It changes only the weight or
+  the cheer of the rooms next door, by the amounts in NOTES.md.
+- The castle crosses exactly when it's within the card's weight and lean, plus the help of each
+  used room that's still working. One that has stopped gives none, whatever the other does.
 - The record of a move lists every room that it makes fall, stop or lose comfort, and every room
-  whose help with the peak it loses. Confirming a drop or a shift gives just the voyage that was
-  previewed.
-- The castle crosses exactly when it's within the card's weight and lean, plus the help of the
-  rooms in use. If none of those still works, there's no help.
+  whose help with the peak it loses, with the true totals. Putting that in words is only tested.
+- A drop, a shift or a use gives just the voyage that was previewed, and a preview is never left
+  out to make space. That the previews are drawn, and fit, is only tested.
+- Undo gives back exactly the voyage before the last move, and can go on back to the last peak but
+  never over it.
 - You're never stuck: any room but the keep can be dropped, and the bare keep clears any mountain.
-- Undo never goes back over a peak, and only rooms that arrive working are scored.
+- Only rooms that arrive working are scored. How much comfort each has is only tested.
 
 ## What's checked as it runs, or only tested
-That each mountain's limit is lower than the last is checked on every deal. These are only tested:
-- How far a supply reaches and how much comfort each room has, against a plain model.
-- What each use does, and how many shifts and uses there are.
-- That a deal starts balanced, with all thirty rooms working.
-- The words, the screen and the keys, including that the log says what the preview did.
+That each mountain's limit is lower than the last is checked on every deal. These are only tested,
+mostly on random voyages beside a plain model of the rules:
+- How far a supply reaches and how much comfort each room has.
+- That a deal starts balanced, with all thirty rooms working and at least 128 comfort.
+- That a move's words have the right totals, and name each room under the right heading.
+- That the screen shows the right load, lean, comfort, limits, cards and marks on the tiles, and
+  that each key makes the move that was previewed for it.
+- That every preview is on the screen in full, and that the log then says the same.
+- The room's description, the ranks, the rules page and the falling rooms, on a few examples.
+
+The model reads the game's own tables of rooms and weather, so it doesn't check those numbers.
