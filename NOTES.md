@@ -46,7 +46,8 @@ SPEC.md is a brief, so these were decided without the owner.
 - While a drop or a shift is previewed, the other tiles are marked as they would be after it, and
   the level's ○ is on the safe stretch only if the castle would then be balanced.
 - A preview is never left out to make space. The last log line goes first, then the room's
-  description, and then the row of keys. A refusal's words go only if the previews fill that row too.
+  description, and then the row of keys. A refusal's words go only if the previews fill that row
+  too.
 - Quitting or dealing again in the middle of a voyage asks first. Ctrl-C doesn't ask, and prints no
   log.
 - A terminal under 80 by 24 takes no moves, since it can't show their previews. `q` quits at once.

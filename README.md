@@ -49,7 +49,8 @@ isn't proved that the program never panics.
 - A drop or a shift leaves every other room where it was, unless it touches nothing that's left.
 - A room works exactly when each of its supplies traces back to a source. Once the last source has
   gone, nothing that needs a supply works. How far a supply reaches is only tested.
-- Each peak brings one shift and two uses, the Crane gives two more shifts, and none can be saved up.
+- Each peak brings one shift and two uses, which can't be saved up. The Crane gives two more
+  shifts.
 - While you have a shift, any room but the keep can go to any free square beside a room that would
   stay up without it, and nowhere else.
 - While you have a use, any working room that has one can be used, once before each peak, unless
