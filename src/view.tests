@@ -158,6 +158,14 @@ test "a drop that loses the Ballast's help isn't marked as safe by that help" {
   expect screen.contains("█○·────────────┼──────●─────··█")
 }
 
+test "a use that would unbalance the castle says so first" {
+  // This drops the Ballroom and the Larder, and goes to the Joinery.
+  keys = "dlllllkkkdjjj"
+  expect screen_after(keys).contains("cross now!")
+  expect screen_after("{keys}uc").contains("leans too far")
+  expect words_after(keys).contains("around the Joinery: -2t. Lean ◄15 → ◄22! d Throw")
+}
+
 test "z takes back a drop, a shift or a use, but not a crossing" {
   expect screen_after("udzz") == screen_after("")
   expect screen_after("{carry_pump}sz") == screen_after("hhhkl")
