@@ -233,11 +233,23 @@ fn expect_previews(screen: Screen, player: Player, app: App) {
   }
 }
 
+// Whichever key would change the lean, the screen says to what, and whether that's too far.
+fn expect_no_surprise_lean(screen: Screen, player: Player) {
+  words = screen.frame.text().replace("\n", " ").words().list().join(" ") + " "
+  for key in "dsu".chars {
+    next = player.after_key(key) else continue
+    if next.lean() != player.model.lean() {
+      expect words.contains("Lean {judged_lean(player.model)} → {judged_lean(next)} ")
+    }
+  }
+}
+
 fn expect_screen(screen: Screen, player: Player, app: App) {
   next = player.previewed()
   expect_cards(screen, player.model)
   expect_tiles(screen, player, next)
   expect_previews(screen, player, app)
+  expect_no_surprise_lean(screen, player)
   if player.model.ahead.is_empty() {
     expect screen.has("You arrive with {player.model.comfort()} comfort.")
   } else {
