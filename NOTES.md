@@ -38,7 +38,8 @@ SPEC.md is a brief, so these were decided without the owner.
 - The Boiler lifts 8 tons, the Dynamo 5 and the Lookout 3, and the Ballast allows 15 more lean each
   way. That lasts until the next peak, and counts only while the room works.
 - The Crane gives two more shifts before the next peak, even if it's then dropped.
-- The Joinery takes a ton off each neighbor, down to half of its first weight, rounded up.
+- The Joinery takes a ton off each neighbor, down to half of its first weight, rounded up. That
+  can unbalance the castle, so its preview gives the new lean, with a ! if that's too far.
 - A ball adds 2 comfort to each working neighbor that has some of its own, and a play or a feast
   adds 1. A room can gain 4 in all, and keeps it after the host has gone.
 - The first mountain is always calm, and every mountain allows a level castle.

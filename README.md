@@ -56,7 +56,8 @@ isn't proved that the program never panics.
 - While you have a use, any working room that has one can be used, once before each peak, unless
   it acts on its neighbors and would change none of them. No other use is accepted.
 - A use makes no room fall, move, stop, gain weight or lose comfort. It changes only the weight or
-  the cheer of the rooms next door, by the amounts in NOTES.md.
+  the cheer of the rooms next door, by the amounts in NOTES.md. It can unbalance the castle, and
+  that its preview says so is only tested.
 - The castle crosses exactly when it's within the card's weight and lean, plus the help of each
   used room that's still working. One that has stopped gives none, whatever the other does.
 - The record of a move lists every room that it makes fall, stop or lose comfort, and every room

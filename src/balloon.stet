@@ -1,5 +1,5 @@
 // Draws the balloon, with the load on its left, a spirit level across it and the lean on its right.
-import extra/tui { Frame, Style }
+import extra/tui { Frame, Run, Style }
 import ./cards { lean_mark }
 import ./mountains { Mountain }
 import ./palette
@@ -71,37 +71,38 @@ fn draw_level(
   }
 }
 
-// Writes a figure, and what the previewed move would make of it if that's different.
-fn put_figure(
-  edit frame: Frame,
-  column: Int,
-  row: Int,
-  label: Str,
-  now: (Text, Style),
-  next: (Text, Style),
-) {
-  frame.put(column, row, "{label} ", palette.faint)
-  frame.append(now.0, Style { ..now.1, bold: true })
-  if next.0 != now.0 {
-    frame.append(" → ", palette.faint)
-    frame.append(next.0, next.1)
-  }
+// A figure, and what the previewed move would make of it if that's different.
+fn figure(label: Str, now: Run, next: Run) -> List<Run> {
+  var runs: List<Run> = [
+    Run { text: "{label} ", style: palette.faint },
+    Run { ..now, style: Style { ..now.style, bold: true } },
+  ]
+  if next.text != now.text { runs += [Run { text: " → ", style: palette.faint }, next] }
+  runs
 }
 
 fn judged(is_fine: Bool) -> Style {
   if is_fine { palette.good } else { palette.bad }
 }
 
-fn load(voyage: Voyage, peak: Mountain) -> (Text, Style) {
-  ("{voyage.castle.weight()}t", judged(voyage.castle.weight() <= voyage.max_weight(peak)))
+fn load(voyage: Voyage, peak: Mountain) -> Run {
+  weight = voyage.castle.weight()
+  Run { text: "{weight}t", style: judged(weight <= voyage.max_weight(peak)) }
 }
 
-fn lean(voyage: Voyage, peak: Mountain) -> (Text, Style) {
+fn lean(voyage: Voyage, peak: Mountain) -> Run {
   is_fine = voyage.is_balanced_for(peak)
-  ("{lean_mark(voyage.castle.lean())}{if is_fine { "" } else { "!" }}", judged(is_fine))
+  warning = if is_fine { "" } else { "!" }
+  Run { text: lean_mark(voyage.castle.lean()) + warning, style: judged(is_fine) }
 }
 
-fn comfort(voyage: Voyage) -> (Text, Style) { ("{voyage.castle.comfort()}♥", palette.comfort) }
+fn comfort(voyage: Voyage) -> Run {
+  Run { text: "{voyage.castle.comfort()}♥", style: palette.comfort }
+}
+
+pub fn lean_figure(voyage: Voyage, next: Voyage, peak: Mountain) -> List<Run> {
+  figure("Lean", lean(voyage, peak), lean(next, peak))
+}
 
 // `next` is the voyage after the move that's being previewed.
 pub fn draw_balloon(
@@ -129,15 +130,15 @@ pub fn draw_balloon(
   }
 
   peak = voyage.ahead() else return
-  put_figure(edit frame, left + 1, top + 2, "Comfort", comfort(voyage), comfort(next))
+  frame.put_row(left + 1, top + 2, figure("Comfort", comfort(voyage), comfort(next)))
 
-  put_figure(edit frame, left + 1, top, "Load", load(voyage, peak), load(next, peak))
+  frame.put_row(left + 1, top, figure("Load", load(voyage, peak), load(next, peak)))
   excess = voyage.castle.weight() - voyage.max_weight(peak)
   frame.put(left + 1, top + 1, "max {voyage.max_weight(peak)}t", palette.faint)
   if excess > 0 { frame.append(", {excess}t over", palette.bad) }
 
   draw_level(edit frame, left + balloon_column + 16, top + 1, voyage, next, peak)
-  put_figure(edit frame, left + lean_column, top, "Lean", lean(voyage, peak), lean(next, peak))
+  frame.put_row(left + lean_column, top, lean_figure(voyage, next, peak))
   (least, most) = voyage.lean_range(peak)
   range = "{peak.weather.title}: {lean_mark(least)} to {lean_mark(most)}"
   frame.put(left + lean_column, top + 1, range, palette.faint)

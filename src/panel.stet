@@ -1,6 +1,7 @@
 // The text under the castle: the chosen room, and a preview of each thing that can be done with it.
 import extra/tui { Run, Style }
 import ./app { App }
+import ./balloon { lean_figure }
 import ./castle { Castle }
 import ./palette
 import ./rooms { Room, Supply, likes, neighbor_bonus }
@@ -26,6 +27,17 @@ pub fn told(entry: Entry) -> List<Run> {
 }
 
 fn offer(key: Str, entry: Entry) -> List<Run> { [run(key, palette.key), run(" ")] + told(entry) }
+
+// The balloon's figures are previewing the drop, so a use that changes the lean says so itself.
+fn offer_use(voyage: Voyage, after: Voyage) -> List<Run> {
+  entry = after.log[voyage.log.size]
+  var runs = offer("u", entry)
+  if after.castle.lean() != voyage.castle.lean() {
+    runs += lean_figure(voyage, after, entry.mountain)
+  }
+
+  runs
+}
 
 fn supply_run(supply: Supply) -> Run {
   run("{palette.supply_mark(supply)} {supply.name}", palette.ink(palette.supply_color(supply)))
@@ -96,8 +108,8 @@ fn paragraphs(app: App) -> List<Paragraph> {
     }
   } else if app.selected() is some(room) {
     out.push(Paragraph { kind: :detail, runs: describe(app.voyage.castle, room) })
-    if app.use_preview() is some(after) and after.log.last() is some(entry) {
-      out.push(Paragraph { kind: :preview, runs: offer("u", entry) })
+    if app.use_preview() is some(after) {
+      out.push(Paragraph { kind: :preview, runs: offer_use(app.voyage, after) })
     }
   }
 

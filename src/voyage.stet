@@ -263,9 +263,9 @@ fn Voyage.refit(edit self, take castle: Castle) {
   @castle = castle
 }
 
-// **A use does no harm.** No room falls, moves or stops, and none gains weight or loses comfort.
-// Only the rooms next door change at all.
-pub proof fn use_does_no_harm(before: Castle, after: Castle, used: Room, room: Room) {
+// **A use harms no room.** None falls, moves, stops, gains weight or loses comfort, and only those
+// next door change at all. Making them lighter can still unbalance the castle.
+pub proof fn use_harms_no_room(before: Castle, after: Castle, used: Room, room: Room) {
   require is_left_by_use(before, after, used)
   claim stand_alike(before, after)
   claim if before.has(room) { after.tiles[room].weight <= before.tiles[room].weight }
