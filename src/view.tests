@@ -152,6 +152,14 @@ test "lift raises the limit, and a drop that would cost it says so" {
   expect screen_after("khuhhd").contains("max 148t")
 }
 
+test "a drop that loses lift doesn't look light enough by that lift" {
+  // This stokes the Boiler, drops the Parlour and goes back to the Boiler.
+  keys = "khujjdkk"
+  expect screen_after("{keys}d").contains("max 148t, 7t over")
+  expect screen_after(keys).contains("Load 162t → 155t")
+  expect screen_after(keys).contains("max 156t → 148t")
+}
+
 test "a drop that loses the Ballast's help isn't marked as safe by that help" {
   screen = screen_after("hhhkkkdlljjdllllllku")
   expect screen.contains("calm: ◄35 to 35►") and screen.contains("Lean 21► → ◄27!")
