@@ -149,6 +149,8 @@ fn figure(now: Str, next: Str) -> Text {
 }
 
 fn expect_figures(screen: Screen, now: Model, next: Model) {
+  expect screen.promises_a_crossing() == (next.after(:cross) is not none)
+
   top = screen.balloon_row()
   over = now.weight() - now.max_weight()
   expect List.filled_by(3, i => screen.text_at(top + i, 0, 23)) == [
@@ -169,6 +171,19 @@ fn expect_figures(screen: Screen, now: Model, next: Model) {
   if next.weight() != now.weight() { expect_load_color(screen, next) }
   expect_on_level(screen, '●', now)
   if screen.has("○") { expect_on_level(screen, '○', next) }
+}
+
+// The tons that a figure such as "Load 166t → 148t" or "max 148t, 18t over" comes to.
+fn final_tons(shown: Str) -> Int {
+  word = shown.cut(',').0.words().last() else panic("the figure is blank")
+  word.trim_suffix("t").to_int() else panic("the figure has no tons")
+}
+
+// Whether a player who reads the figures, with no color, expects to cross after the previewed move.
+fn Screen.promises_a_crossing(self) -> Bool {
+  top = @balloon_row()
+  final_tons(@text_at(top, 0, 23)) <= final_tons(@text_at(top + 1, 0, 23))
+    and not @text_at(top, 56, 80).ends_with("!")
 }
 
 fn expect_load_color(screen: Screen, model: Model) {
