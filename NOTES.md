@@ -45,7 +45,8 @@ SPEC.md is a brief, so these were decided without the owner.
 - The first mountain is always calm, and every mountain allows a level castle.
 - A deal starts with all thirty rooms working, at least 128 comfort and a lean of at most 10.
 - While a drop or a shift is previewed, the other tiles are marked as they would be after it, and
-  the level's ○ is on the safe stretch only if the castle would then be balanced.
+  the level's ○ is on the safe stretch only if the castle would then be balanced. If the move
+  would lose or regain lift, the new limit is shown too. The tons over are those before the move.
 - A preview is never left out to make space. The last log line goes first, then the room's
   description, and then the row of keys. A refusal's words go only if the previews fill that row
   too.

@@ -77,6 +77,7 @@ mostly on random voyages beside a plain model of the rules:
 - That a move's words have the right totals, and name each room under the right heading.
 - That the screen shows the right load, lean, comfort, limits, cards and marks on the tiles, and
   that each key makes the move that was previewed for it.
+- That the figures show, without color, whether you could cross after a drop or a shift.
 - That every preview is on the screen in full, and that the log then says the same.
 - The room's description, the ranks, the rules page and the falling rooms, on a few examples.
 

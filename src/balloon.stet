@@ -104,6 +104,27 @@ pub fn lean_figure(voyage: Voyage, next: Voyage, peak: Mountain) -> List<Run> {
   figure("Lean", lean(voyage, peak), lean(next, peak))
 }
 
+// At its longest, "max 156→148t, 10t over" just fits beside the balloon.
+fn draw_limit(
+  edit frame: Frame,
+  left: Int,
+  row: Int,
+  voyage: Voyage,
+  next: Voyage,
+  peak: Mountain,
+) {
+  (limit, next_limit) = (voyage.max_weight(peak), next.max_weight(peak))
+  frame.put(left, row, "max {limit}", palette.faint)
+  if next_limit == limit {
+    frame.append("t", palette.faint)
+  } else {
+    frame.append("→{next_limit}t", judged(next.castle.weight() <= next_limit))
+  }
+
+  excess = voyage.castle.weight() - limit
+  if excess > 0 { frame.append(", {excess}t over", palette.bad) }
+}
+
 // `next` is the voyage after the move that's being previewed.
 pub fn draw_balloon(
   edit frame: Frame,
@@ -133,9 +154,7 @@ pub fn draw_balloon(
   frame.put_row(left + 1, top + 2, figure("Comfort", comfort(voyage), comfort(next)))
 
   frame.put_row(left + 1, top, figure("Load", load(voyage, peak), load(next, peak)))
-  excess = voyage.castle.weight() - voyage.max_weight(peak)
-  frame.put(left + 1, top + 1, "max {voyage.max_weight(peak)}t", palette.faint)
-  if excess > 0 { frame.append(", {excess}t over", palette.bad) }
+  draw_limit(edit frame, left + 1, top + 1, voyage, next, peak)
 
   draw_level(edit frame, left + balloon_column + 16, top + 1, voyage, next, peak)
   frame.put_row(left + lean_column, top, lean_figure(voyage, next, peak))

@@ -153,9 +153,10 @@ fn expect_figures(screen: Screen, now: Model, next: Model) {
 
   top = screen.balloon_row()
   over = now.weight() - now.max_weight()
+  new_limit = if next.max_weight() == now.max_weight() { "" } else { "→{next.max_weight()}" }
   expect List.filled_by(3, i => screen.text_at(top + i, 0, 23)) == [
     "Load {figure("{now.weight()}t", "{next.weight()}t")}",
-    "max {now.max_weight()}t{if over > 0 { ", {over}t over" } else { "" }}",
+    "max {now.max_weight()}{new_limit}t{if over > 0 { ", {over}t over" } else { "" }}",
     "Comfort {figure("{now.comfort()}♥", "{next.comfort()}♥")}",
   ]
 
@@ -175,7 +176,8 @@ fn expect_figures(screen: Screen, now: Model, next: Model) {
 
 // The tons that a figure such as "Load 166t → 148t" or "max 148t, 18t over" comes to.
 fn final_tons(shown: Str) -> Int {
-  word = shown.cut(',').0.words().last() else panic("the figure is blank")
+  spaced = shown.cut(',').0.replace("→", " ")
+  word = spaced.words().last() else panic("the figure is blank")
   word.trim_suffix("t").to_int() else panic("the figure has no tons")
 }
 

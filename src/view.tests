@@ -147,7 +147,8 @@ test "a crowded panel doesn't hide the question about abandoning the voyage" {
 }
 
 test "lift raises the limit, and a drop that would cost it says so" {
-  expect screen_after("khu").contains("max 156t, 10t over")
+  expect screen_after("khuh").contains("max 156t, 10t over")
+  expect screen_after("khu").contains("max 156→148t, 10t over")
   expect words_after("khuhh").contains("Its help is lost: Boiler.")
   expect screen_after("khuhhd").contains("max 148t")
 }
@@ -157,7 +158,7 @@ test "a drop that loses lift doesn't look light enough by that lift" {
   keys = "khujjdkk"
   expect screen_after("{keys}d").contains("max 148t, 7t over")
   expect screen_after(keys).contains("Load 162t → 155t")
-  expect screen_after(keys).contains("max 156t → 148t")
+  expect screen_after(keys).contains("max 156→148t, 6t over")
 }
 
 test "a drop that loses the Ballast's help isn't marked as safe by that help" {
