@@ -220,6 +220,8 @@ test "n deals again, but asks first if that would abandon a voyage" {
   expect screen_after("{bare_keep}cccccccn").contains("Load 166t")
 }
 
+test "Ctrl-X sails on, like any other key" { expect screen_after("dq\x18") == screen_after("d") }
+
 test "the whole game fits on any terminal that's large enough" {
   text = frame_after("", (each(80, 133), each(24..45))).text()
   expect text.contains("Sky Spike") and text.contains("Larder") and text.contains("q quit")
