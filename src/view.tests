@@ -222,6 +222,17 @@ test "n deals again, but asks first if that would abandon a voyage" {
 
 test "Ctrl-X sails on, like any other key" { expect screen_after("dq\x18") == screen_after("d") }
 
+test "any key but y closes the question, and does nothing else" (key: Key, mods: tui.Mods) {
+  if key is :char('y') and mods is :plain { return }
+  var app = App.new(1), session = ui.Session.new((80, 24))
+  session.send_keys("u")
+  before = render(edit session, edit app).text()
+
+  session.send_keys(each("n", "q"))
+  session.send_event(:key(key, mods))
+  expect render(edit session, edit app).text() == before and not session.has_quit()
+}
+
 test "the whole game fits on any terminal that's large enough" {
   text = frame_after("", (each(80, 133), each(24..45))).text()
   expect text.contains("Sky Spike") and text.contains("Larder") and text.contains("q quit")
