@@ -37,9 +37,9 @@ test "a deal's number is checked" {
   expect main() == 2 and Terminal.mode is :normal
 }
 
-test "Ctrl-C isn't a success" {
+test "Ctrl-C isn't a success, even while a question is open" {
   run_as_written()
-  Stdin.after(1s, "\x03")
+  Stdin.after(1s, each("\x03", "dq\x03"))
   expect main() == 130
 }
 

@@ -26,7 +26,14 @@ pub fn show(edit app: App) {
     }
 
     ui.intercept_keys(event => {
-      :key(key, :plain) = event else return false
+      :key(key, mods) = event else return false
+
+      // A key with a modifier only answers no, and goes on, so that Ctrl-C and Ctrl-Z still work.
+      if mods is not :plain {
+        app.leaving = none
+        return false
+      }
+
       if app.page is not :castle { return press_on_page(edit app, key) }
       press(edit app, key)
       true

@@ -222,7 +222,7 @@ test "n deals again, but asks first if that would abandon a voyage" {
 
 test "Ctrl-X sails on, like any other key" { expect screen_after("dq\x18") == screen_after("d") }
 
-test "any key but y closes the question, and does nothing else" (key: Key, mods: tui.Mods) {
+test "any key but y closes the question, and only Ctrl-C does more" (key: Key, mods: tui.Mods) {
   if key is :char('y') and mods is :plain { return }
   var app = App.new(1), session = ui.Session.new((80, 24))
   session.send_keys("u")
@@ -230,7 +230,8 @@ test "any key but y closes the question, and does nothing else" (key: Key, mods:
 
   session.send_keys(each("n", "q"))
   session.send_event(:key(key, mods))
-  expect render(edit session, edit app).text() == before and not session.has_quit()
+  expect render(edit session, edit app).text() == before
+  expect session.has_quit() == (key is :char('c') and mods is :ctrl)
 }
 
 test "the whole game fits on any terminal that's large enough" {
