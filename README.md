@@ -47,8 +47,9 @@ These are about the game's rules, for every move that returns. None is about wha
 isn't proved that the program never panics.
 - Weight and lean are exact sums over the rooms aboard, and each of those is joined to the keep.
 - A drop or a shift leaves every other room where it was, unless it touches nothing that's left.
-- A room works exactly when each of its supplies traces back to a source. Once the last source has
-  gone, nothing that needs a supply works. How far a supply reaches is only tested.
+- A room works exactly when each of its supplies traces back to a source, and each giver on the way
+  gives the right supply and is within its reach. Once the last source has gone, nothing that needs
+  a supply works.
 - Each peak brings one shift and two uses, which can't be saved up. The Crane gives two more
   shifts.
 - While you have a shift, any room but the keep can go to any free square beside a room that would
@@ -72,7 +73,7 @@ isn't proved that the program never panics.
 ## What's checked as it runs, or only tested
 That each mountain's limit is lower than the last is checked on every deal. These are only tested,
 mostly on random voyages beside a plain model of the rules:
-- How far a supply reaches and how much comfort each room has.
+- How much comfort each room has.
 - That a deal starts balanced, with all thirty rooms working and at least 128 comfort.
 - That a move's words have the right totals, and name each room under the right heading.
 - That the screen shows the right load, lean, comfort, limits, cards and marks on the tiles, and

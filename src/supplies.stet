@@ -4,6 +4,13 @@ import ./tiles { Tiles, Trace, add_last, comes_before, is_numbered }
 
 // Whether `giver` would get this supply to `room`, if it were working.
 pub fn can_supply(tiles: Tiles, giver: Room, room: Room, supply: Supply) -> Bool {
+  // Every claim about what works rests on this. **No room runs on the wrong supply, or from afar.**
+  claim if giver.gives != supply or not tiles.has(giver) or not tiles.has(room) { not result }
+  claim if giver.gives == supply and tiles.has(giver) and tiles.has(room) {
+    (from, to) = (tiles[giver].spot, tiles[room].spot)
+    result == ((from.column - to.column).abs() + (from.row - to.row).abs() <= giver.reach)
+  }
+
   giver.gives == supply
     and tiles.get(giver) is some(from)
     and tiles.get(room) is some(to)
