@@ -63,6 +63,8 @@ isn't proved that the program never panics.
   used room that's still working. One that has stopped gives none, whatever the other does.
 - The record of a move lists every room that it makes fall, stop or lose comfort, and every room
   whose help with the peak it loses, with the true totals. Putting that in words is only tested.
+- A drop or a use that the rules allow is made, on the room under the cursor. A shift takes only the
+  carried room, and only to the cursor.
 - A drop, a shift or a use gives just the voyage that was previewed, and a preview is never left
   out to make space. That the previews are drawn, and fit, is only tested.
 - Undo gives back exactly the voyage before the last move, and can go on back to the last peak but

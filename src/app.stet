@@ -80,10 +80,25 @@ pub fn App.move_cursor(edit self, right: i8, down: i8) {
   if @cursor.moved(right, down) is some(spot) { @cursor = spot }
 }
 
+pub spec fn App.has_just_made(self, move: Move, before: Voyage) -> Bool {
+  @voyage.log.size == before.log.size + 1 and @voyage.log[before.log.size].move == move
+}
+
 // Drops the chosen room, or puts down the one that's being carried.
 pub fn App.confirm(edit self) {
   // **What you see is what you get.**
   claim identical(@voyage, (old self).preview() else old @voyage)
+
+  // **It acts where the cursor is,** and any room there but the keep does go overboard.
+  claim if old @carried is none and not (old @voyage).has_arrived() {
+    every room, tile in (old @voyage).castle.tiles {
+      if tile.spot == old @cursor and room != :keep { @has_just_made(:drop(room), old @voyage) }
+    }
+  }
+
+  claim if old @carried is some(room) and @voyage.log.size != old @voyage.log.size {
+    @has_just_made(:shift(room, old @cursor), old @voyage)
+  }
 
   move = @pending() else return @refuse(no_room)
   @play(move)
@@ -111,6 +126,13 @@ pub fn App.put_back(edit self) {
 
 pub fn App.use(edit self) {
   claim identical(@voyage, (old self).use_preview() else old @voyage)
+  claim every room, tile in (old @voyage).castle.tiles {
+    if tile.spot == old @cursor
+        and (old @voyage).may_use(room)
+        and not (old @voyage).has_arrived() {
+      @has_just_made(:use(room), old @voyage)
+    }
+  }
 
   room = @selected() else return @refuse(no_room)
   @play(:use(room))
