@@ -70,12 +70,13 @@ isn't proved that the program never panics.
 - Undo gives back exactly the voyage before the last move, and can go on back to the last peak but
   never over it.
 - You're never stuck: any room but the keep can be dropped, and the bare keep clears any mountain.
-- Only rooms that arrive working are scored. How much comfort each has is only tested.
+- Only rooms that arrive working are scored. Each has its own comfort and its cheer, and more exactly
+  when it's beside a working room that it likes. How much more is only tested.
 
 ## What's checked as it runs, or only tested
 That each mountain's limit is lower than the last is checked on every deal. These are only tested,
 mostly on random voyages beside a plain model of the rules:
-- How much comfort each room has.
+- How much comfort a room gains from the neighbors that it likes.
 - That a deal starts balanced, with all thirty rooms working and at least 128 comfort.
 - That a move's words have the right totals, and name each room under the right heading.
 - That the screen shows the right load, lean, comfort, limits, cards and marks on the tiles, and

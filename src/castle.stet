@@ -137,7 +137,15 @@ pub fn Castle.has_next_door(self, room: Room, other: Room) -> Bool {
 pub fn Castle.comfort_of(self, room: Room) -> Size {
   // A room that has gone or stopped is no comfort to anyone.
   claim if not (@has(room) and @works(room)) { result == 0 }
-  claim if @works(room) { result >= room.comfort }
+
+  // One that works has its own comfort and its cheer, and more exactly when it's beside a working
+  // room that it likes.
+  claim if @works(room) {
+    own = room.comfort + @tiles[room].cheer
+    result >= own
+      and (result > own)
+        == likes(room).any(other => @works(other) and @tiles[room].spot.touches(@tiles[other].spot))
+  }
 
   tile = @tiles.get(room) else return 0
   if not @works(room) { return 0 }
