@@ -318,6 +318,16 @@ fn Sitting.type_keys(edit self, keys: Str) {
   @look()
 }
 
+// Checks the screen with the cursor on each square, and then puts the cursor back.
+fn Sitting.tour(edit self) {
+  start = @player.cursor
+  for row in 0..5 {
+    for column in 0..9 { @type_keys(walk(@player.cursor, Spot { column, row })) }
+  }
+
+  @type_keys(walk(@player.cursor, start))
+}
+
 // The log's page and the printed log tell the moves that stand, in the words of their previews.
 fn Sitting.expect_log(edit self) {
   expect story.log_lines(@app.voyage).first_items(@previews.size).map(line => Text(line.trim()))
@@ -377,9 +387,28 @@ test "the screens that once went wrong, and the most crowded ones, show what the
 test "a first screen shows what the model has, with the cursor on any square" {
   set_time_limit(120s)
   var sitting = Sitting(u32(each(1, 80, 363, 770)))
-  for row in 0..5 {
-    for column in 0..9 {
-      sitting.type_keys(walk(sitting.player.cursor, Spot { column, row }))
-    }
+  sitting.tour()
+}
+
+// The keys that take deal 4 over each peak, with more comfort than the random player keeps.
+const careful_legs: [Str] = [
+  "hhhhdlllluhhhslkkkshkdhhjjjulllldllldhhhhhhhhkkdlllllljjjdc",
+  "hhhhhkulllllshhhkkksjuc",
+  "hhjjullkkujjsllshhkkdlljjjdlllkkkdc",
+  "hhhhhhhjjusllslldlldhhhhhhhdc",
+  "kdllljuhshkkslljjdlllllkdc",
+  "hdhhhhhhksllshjdc",
+  "lllluhkuljshhhjsc",
+]
+
+test "a castle that stays rich shows what the model has, on any square after every peak" {
+  set_time_limit(120s)
+  var sitting = Sitting(4)
+  for keys in careful_legs {
+    sitting.type_keys(keys)
+    sitting.tour()
   }
+
+  expect sitting.app.voyage.score() == 69
+  sitting.expect_log()
 }
