@@ -83,6 +83,7 @@ mostly on random voyages beside a plain model of the rules:
   that each key makes the move that was previewed for it.
 - That the figures show, without color, whether you could cross after a drop or a shift.
 - That every preview is on the screen in full, and that the log then says the same.
-- The room's description, the ranks, the rules page and the falling rooms, on a few examples.
+- That a room's description names the rooms that supply it, and ticks those that improve it.
+- The ranks, the rules page and the falling rooms, on a few examples.
 
 The model reads the game's own tables of rooms and weather, so it doesn't check those numbers.

@@ -55,7 +55,11 @@ pub fn Model.lacks(self, room: Room, supply: Supply) -> Bool {
   not gets(@tiles, @working, room, supply)
 }
 
-fn Model.next_door(self, room: Room) -> List<Room> {
+pub fn Model.givers(self, room: Room, supply: Supply) -> List<Room> {
+  @working.filter(giver => gets(@tiles, [giver], room, supply))
+}
+
+pub fn Model.next_door(self, room: Room) -> List<Room> {
   @aboard().filter(other => steps(@tiles, room, other) == 1)
 }
 

@@ -1,12 +1,13 @@
 // Plays random voyages by their keys, and reads each screen back against the plain model.
 import random
 import extra/term_ui as ui
-import extra/tui { Frame }
+import extra/tui { Frame, Run }
 import ./app { App }
 import ./board { Spot }
 import ./model { Model }
 import ./palette
-import ./rooms { Room }
+import ./panel
+import ./rooms { Room, Supply, likes }
 import ./story
 import ./view
 import ./voyage { Move }
@@ -88,19 +89,19 @@ fn squeezed(text: Str) -> Text { text.replace("\n", "").replace(" ", "") }
 
 fn Screen.has(self, words: Str) -> Bool { squeezed(@frame.text()).contains(squeezed(words)) }
 
+table sign_of(supply: Supply) -> Str {
+  :water => "≈"
+  :heat  => "▲"
+  :power => "ϟ"
+  :food  => "♣"
+}
+
 fn marks(model: Model, room: Room) -> Text {
   weight = "{model.tiles[room].weight}t"
   if not model.working.has(room) { return "{weight}off" }
   is_starred = not model.ahead.is_empty() and model.tiles_after_use(room) is not none
   use = if model.has_used(room) { "✓" } else if is_starred { "*" } else { "" }
-  gives = match room.gives {
-    some(:water) => "≈"
-    some(:heat) => "▲"
-    some(:power) => "ϟ"
-    some(:food) => "♣"
-    none => ""
-  }
-
+  gives = if room.gives is some(supply) { sign_of(supply) } else { "" }
   comfort = model.comfort_of(room)
   "{weight}{use}{gives}{if comfort > 0 { "{comfort}♥" } else { "" }}"
 }
@@ -261,6 +262,41 @@ fn expect_no_surprise_lean(screen: Screen, player: Player) {
   }
 }
 
+fn description(model: Model, room: Room) -> Text {
+  var words = "{room.title}."
+  needs = room.needs.map(supply => {
+    givers = model.givers(room, supply).map(giver => Text(giver.title)).join(", ")
+    "{sign_of(supply)} {supply.name} ({if givers.is_empty() { "has none" } else { givers }})"
+  })
+
+  if not needs.is_empty() { words += " Needs {needs.join(" and ")}." }
+  if room.gives is some(supply) {
+    sends = if model.working.has(room) { "Sends" } else { "Would send" }
+    words += " {sends} {sign_of(supply)} {supply.name} {room.reach} steps."
+  }
+
+  liked = likes(room).filter(other => model.tiles.has(other)).map(other => {
+    counts = model.working.has(other) and model.next_door(room).has(other)
+    "{other.title}{if counts { " ✓" } else { "" }}"
+  })
+
+  if not liked.is_empty() { words += " +2♥ beside: {liked.join(", ")}." }
+  words
+}
+
+// The panel starts with the room's description, unless that has made way for the previews. A
+// carried room is described as it would be if it were put down.
+fn expect_description(screen: Screen, player: Player, app: App) {
+  room = player.carried else player.chosen() else return
+  model = if player.carried is none { copy player.model } else { player.previewed() }
+  words = description(model, room)
+  if screen.has(words) { return }
+
+  rows = panel.rows(app, 78)
+  expect not rows[0][0].text.starts_with(room.title)
+  expect rows.size + tui.wrap([Run { text: words, style: palette.plain }], 78).size > 6
+}
+
 fn expect_screen(screen: Screen, player: Player, app: App) {
   next = player.previewed()
   expect_cards(screen, player.model)
@@ -271,6 +307,7 @@ fn expect_screen(screen: Screen, player: Player, app: App) {
     expect screen.has("You arrive with {player.model.comfort()} comfort.")
   } else {
     expect_figures(screen, player.model, next)
+    expect_description(screen, player, app)
   }
 }
 
