@@ -107,6 +107,14 @@ fn totals(move: Move, was: Model, now: Model) -> Text {
   }
 }
 
+// The room or the mountain that the move's first sentence should name.
+fn subject(move: Move, was: Model) -> Text {
+  match move {
+    :drop(room) | :shift(room, _) | :use(room) => Text(room.title)
+    :cross => copy was.ahead[0].name
+  }
+}
+
 test "a move's words have the model's totals, and each loss and gain under its label" (seed: u32) {
   set_time_limit(120s)
   var voyage = Voyage.deal(seed), rng = random.new(seed)
@@ -116,6 +124,7 @@ test "a move's words have the model's totals, and each loss and gain under its l
     next = model.after(move) else continue
     voyage = voyage.after(move)
     told = tell(voyage.log[voyage.log.size - 1]).map(sentence => copy sentence.text)
+    expect told[0].contains(subject(move, model))
     expect (told[0].cut_text(": ").1 else "") == totals(move, model, next)
     expect told[1..] == knock_on_effects(move, model, next)
     model = next

@@ -95,11 +95,11 @@ test "c crosses once the castle is light enough" {
 // Picks up the Pump, from halfway up the left tower, and carries it to the square on its right.
 const carry_pump = "hhhksl"
 
-test "a shift is previewed as it's carried, and made with s or Enter" {
+test "a shift is previewed as it's carried, and made with s, Enter or Space" {
   losses = "Shift the Pump: -10t, -95♥. Cut off: Mill, Music. No water: Boiler, Baths."
   expect words_after(carry_pump).contains("s {losses}")
   expect screen_after(carry_pump).contains("1 shift, 2 uses left")
-  done = words_after(carry_pump + each("s", "\r"))
+  done = words_after(carry_pump + each("s", "\r", " "))
   expect done.contains("Log: {losses}") and done.contains("0 shifts, 2 uses left")
 }
 
