@@ -9,6 +9,11 @@ SPEC.md is a brief, so these were decided without the owner.
   goes on dropping rooms. The worst ending is to arrive in the bare keep.
 - **What does using a room do?** Some rooms help with the next peak, and others make the rooms next
   door lighter or more comfortable. No use scores by itself, since the score is only what arrives.
+- **How many rooms can be used?** Two before each peak, of the nine that have a use. SPEC.md's "use
+  the ones still working" could mean all of them, which would be an easier game.
+- **Does the castle have to get lighter at every peak?** No, only the card's limit does. Lift can
+  make up the difference, so deal 4 can cross its last two peaks with the same 65 tons. To force a
+  loss each time, there'd have to be less lift, or a rule against it.
 
 ## Rules that must always hold
 1. The weight and the balance that I'm shown are exact sums over the rooms still attached.
@@ -16,8 +21,8 @@ SPEC.md is a brief, so these were decided without the owner.
 3. A room works exactly when all its supplies trace back to a working source. A ring of rooms
    can't keep itself going.
 4. I see every knock-on loss before I choose, and the log then tells the same story.
-5. I cross a mountain only when the castle is light enough and balanced, and each mountain demands
-   a lighter load than the last.
+5. I cross a mountain only when the castle is light enough and balanced, and each mountain's limit
+   is lower than the last.
 6. I'm never stuck: whatever I've done, there's a way to arrive.
 7. My score is the comfort of the working rooms that arrive, and nothing else.
 
@@ -50,6 +55,7 @@ SPEC.md is a brief, so these were decided without the owner.
 - A preview is never left out to make space. The last log line goes first, then the room's
   description, and then the row of keys. A refusal's words go only if the previews fill that row
   too.
+- The arrival retells the move that cost the most comfort, unless that's too long to fit.
 - Quitting or dealing again in the middle of a voyage asks first. Ctrl-C doesn't ask, and prints no
   log.
 - A terminal under 80 by 24 takes no moves, since it can't show their previews. `q` quits at once.
