@@ -63,15 +63,15 @@ isn't proved that the program never panics.
   used room that's still working. One that has stopped gives none, whatever the other does.
 - The record of a move lists every room that it makes fall, stop or lose comfort, and every room
   whose help with the peak it loses, with the true totals. Putting that in words is only tested.
-- A drop or a use that the rules allow is made, on the room under the cursor. A shift takes only the
-  carried room, and only to the cursor.
+- A drop or a use that the rules allow is made, on the room under the cursor. A shift, if one is
+  made, is of the carried room to the cursor.
 - A drop, a shift or a use gives just the voyage that was previewed, and a preview is never left
   out to make space. That the previews are drawn, and fit, is only tested.
 - Undo gives back exactly the voyage before the last move, and can go on back to the last peak but
   never over it.
 - You're never stuck: any room but the keep can be dropped, and the bare keep clears any mountain.
-- Only rooms that arrive working are scored. Each has its own comfort and its cheer, and more exactly
-  when it's beside a working room that it likes. How much more is only tested.
+- Only rooms that arrive working are scored. Each has its own comfort and its cheer, and has more
+  exactly when it's beside a working room that it likes. How much more is only tested.
 
 ## What's checked as it runs, or only tested
 That each mountain's limit is lower than the last is checked on every deal. These are only tested,
