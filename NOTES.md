@@ -1,19 +1,9 @@
 # Notes
 
 ## Open questions about the spec
-SPEC.md is a brief, so these were decided without the owner.
-
-- **When does the castle have to be balanced?** At each peak. Between peaks it may lean as far as
-  it likes, since two drops that balance each other have to be made one at a time.
-- **Can a voyage be lost?** No. A castle that's too heavy or lopsided can't cross, and the player
-  goes on dropping rooms. The worst ending is to arrive in the bare keep.
-- **What does using a room do?** Some rooms help with the next peak, and others make the rooms next
-  door lighter or more comfortable. No use scores by itself, since the score is only what arrives.
-- **How many rooms can be used?** Two before each peak, of the nine that have a use. SPEC.md's "use
-  the ones still working" could mean all of them, which would be an easier game.
-- **Does the castle have to get lighter at every peak?** No, only the card's limit does. Lift can
-  make up the difference, so deal 4 can cross its last two peaks with the same 65 tons. To force a
-  loss each time, there'd have to be less lift, or a rule against it.
+- **Should Enter or Space put down a room that the navigator has picked up?** They don't. The ticket
+  says that only the named key makes the move, and Enter pressed twice on the course's page would
+  otherwise make a shift unseen. They still put down a room of the player's own choosing.
 
 ## Rules that must always hold
 1. The weight and the balance that I'm shown are exact sums over the rooms still attached.
@@ -25,8 +15,18 @@ SPEC.md is a brief, so these were decided without the owner.
    is lower than the last.
 6. I'm never stuck: whatever I've done, there's a way to arrive.
 7. My score is the comfort of the working rooms that arrive, and nothing else.
+8. From any position, every step of the navigator's course is allowed in its turn, and the last
+   takes me over the next peak.
+9. Following a course gives exactly the log that it showed.
+10. Asking never changes my castle, my shifts and uses, or what I can undo.
 
 ## Other rules
+- Balance counts only at a peak. Between peaks the castle may lean as far as it likes.
+- A voyage can't be lost. A castle that's too heavy or lopsided can't cross, and the player goes on
+  dropping rooms. The worst ending is to arrive in the bare keep.
+- Only the card's limit has to fall at each peak, so lift may spare a sacrifice.
+- Nine rooms have a use. Some help with the next peak, and others make the rooms next door lighter
+  or more comfortable. No use scores by itself.
 - Rooms hold each other through a wall, a floor or a ceiling, but not a corner. One may hang below
   another. The board is nine squares by five.
 - The keep can't be dropped or shifted.
@@ -37,6 +37,7 @@ SPEC.md is a brief, so these were decided without the owner.
 - A room gains 2 comfort for each working neighbor that it likes, which doesn't have to like it back.
 - A shift goes to any free square where the room is still attached afterwards. Whatever that cuts
   off falls.
+- A shift's words give its columns and then its rows, and leave out a zero: "2 left and 1 up".
 - There's one shift and two uses before each peak, in any order among the drops, and they can't be
   saved up. A room is used once at most before a peak, and a use that would change nothing next
   door is refused.
@@ -59,3 +60,23 @@ SPEC.md is a brief, so these were decided without the owner.
 - Quitting or dealing again in the middle of a voyage asks first. Ctrl-C doesn't ask, and prints no
   log.
 - A terminal under 80 by 24 takes no moves, since it can't show their previews. `q` quits at once.
+
+### The navigator
+- `a` shows a course over the next peak, in the log's words, with the load, the limit (lift
+  included) and the lean at the crossing. It does nothing after arrival, or while the player carries
+  a room of their own choosing.
+- The same deal and moves always get the same course, within two seconds. So after a course's first
+  steps the advice is the rest of it, whether they were followed or made by hand.
+- Following it all the way on deals 1 to 20 scores at least 55 on average, and never under 30.
+- At the last peak it keeps at least as much comfort as any way over by up to three drops and any
+  uses left of the Boiler, Dynamo, Lookout and Ballast. That goes for the rest of a course too.
+- Enter on the course's page readies its first step, and each step readies the next. The keys that
+  close the other pages close this one, and change nothing.
+- A crossing, any other move, an undo or Esc ends the following. An Esc that closes a page or
+  answers a question doesn't, and nor does picking up a room.
+- While following, the course's page shows the steps that are left, under their first numbers.
+- `z` and `a` work while a room is carried for the navigator, and Esc puts it back.
+- The navigator's line names a key only while that key would make the step. Otherwise it names the
+  step's room, or the mountain. It's under the cards, and covers nothing but the highest roofs.
+- The arrival says before how many peaks the player asked, if any. A peak counts once, followed or
+  not, and undo doesn't uncount it. A new deal starts from none.
