@@ -27,6 +27,13 @@ pub fn Spot.touches(self, other: Spot) -> Bool {
 // How far the square is from the balloon's middle. It's negative on the left.
 pub fn Spot.lever(self) -> Int { @column - keep_spot.column }
 
+// The way from one square to another. Left and up are negative.
+pub data Offset { right: Int = 0, down: Int = 0 }
+
+pub fn Spot.offset_to(self, other: Spot) -> Offset {
+  Offset { right: other.column - @column, down: other.row - @row }
+}
+
 // Returns none past the edge of the board.
 pub fn Spot.moved(self, right: i8, down: i8) -> Spot? {
   Spot { column: try Column.of(@column + right), row: try Row.of(@row + down) }

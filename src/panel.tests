@@ -1,6 +1,6 @@
 // The previews here are longer than any real one, since they name every room and use every label.
 import random
-import ./board { Spot }
+import ./board { Offset, Spot }
 import ./change { Change }
 import ./mountains { Mountain }
 import ./rooms { use_of }
@@ -24,6 +24,7 @@ fn rows_to_tell(move: Move, change: Change, help_lost: [Room]) -> Size {
     castle: Frozen.of(Castle.from_plan(["keep"])),
     change,
     help_lost,
+    offset: Offset { right: 8, down: 4 },
   }
 
   tui.wrap(offer("x", entry), 78).size

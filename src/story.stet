@@ -1,4 +1,5 @@
 // The words for a move. The preview and the log use the same ones.
+import ./board { Offset }
 import ./rooms { Room, Supply, use_of }
 import ./voyage { Entry, Voyage }
 
@@ -20,6 +21,16 @@ table use_words(room: Room) -> Str {
   else      => "Use the room"
 }
 
+// Like "2 left and 1 up".
+fn directions(offset: Offset) -> Text {
+  var parts = List<Text>()
+  if offset.right < 0 { parts.push("{-offset.right} left") }
+  if offset.right > 0 { parts.push("{offset.right} right") }
+  if offset.down < 0 { parts.push("{-offset.down} up") }
+  if offset.down > 0 { parts.push("{offset.down} down") }
+  parts.join(" and ")
+}
+
 // What the move is, and what it adds up to.
 fn headline(entry: Entry) -> Text {
   (change, peak) = (entry.change, entry.mountain.name)
@@ -30,7 +41,7 @@ fn headline(entry: Entry) -> Text {
 
   deed = match entry.move {
     :drop(room) => "Throw the {room.title} overboard"
-    :shift(room, _) => "Shift the {room.title}"
+    :shift(room, _) => "Shift the {room.title} {directions(entry.offset)}"
     :use(room) => {
       match use_of(room) {
         some(:lift(tons)) => totals.push("{tons}t of lift for this peak")

@@ -38,7 +38,16 @@ test "a chain of stoppages names what each room lacks" {
 test "gains are told too" {
   voyage = hop(["mill . . . .", "stairs cellar keep study library"])
   expect log_lines(voyage.after(:shift(:mill, Spot { column: 4, row: 3 })))
-    == ["  Shift the Mill: +15♥. Working again: Library, Study."]
+    == ["  Shift the Mill 2 right: +15♥. Working again: Library, Study."]
+}
+
+test "a shift gives its columns and then its rows, and leaves out a zero" {
+  (column, row, way) =
+    each((3, 3, "1 left"), (5, 2, "1 right and 1 up"), (2, 4, "2 left and 1 down"))
+
+  voyage = hop([". stairs mill", "larder keep ballast"])
+  expect log_lines(voyage.after(:shift(:stairs, Spot { column, row })))
+    == ["  Shift the Stairs {way}."]
 }
 
 test "every room with a use has its own words for it" {
@@ -107,10 +116,19 @@ fn totals(move: Move, was: Model, now: Model) -> Text {
   }
 }
 
-// The room or the mountain that the move's first sentence should name.
+fn way_between(from: Spot, to: Spot) -> Text {
+  across =
+    "{(to.column - from.column).abs()} {if to.column < from.column { "left" } else { "right" }}"
+  upright = "{(to.row - from.row).abs()} {if to.row < from.row { "up" } else { "down" }}"
+  if from.row == to.row { return across }
+  if from.column == to.column { upright } else { "{across} and {upright}" }
+}
+
+// The room or the mountain that the move's first sentence should name, and where a shift goes.
 fn subject(move: Move, was: Model) -> Text {
   match move {
-    :drop(room) | :shift(room, _) | :use(room) => Text(room.title)
+    :drop(room) | :use(room) => Text(room.title)
+    :shift(room, spot) => "{room.title} {way_between(was.tiles[room].spot, spot)}"
     :cross => copy was.ahead[0].name
   }
 }

@@ -96,11 +96,18 @@ test "c crosses once the castle is light enough" {
 const carry_pump = "hhhksl"
 
 test "a shift is previewed as it's carried, and made with s, Enter or Space" {
-  losses = "Shift the Pump: -10t, -95♥. Cut off: Mill, Music. No water: Boiler, Baths."
+  losses = "Shift the Pump 1 right: -10t, -95♥. Cut off: Mill, Music. No water: Boiler, Baths."
   expect words_after(carry_pump).contains("s {losses}")
   expect screen_after(carry_pump).contains("1 shift, 2 uses left")
   done = words_after(carry_pump + each("s", "\r", " "))
   expect done.contains("Log: {losses}") and done.contains("0 shifts, 2 uses left")
+}
+
+test "a shift says where it goes, in the preview and in the log" {
+  words = "Shift the Ballroom 2 left and 1 up: -2♥. Less comfort: Ballroom."
+  expect words_after("shhk").contains("s {words}")
+  expect words_after("shhks").contains("Log: {words}")
+  expect words_after("llkkshhhs").contains("Log: Shift the Cellar 3 left.")
 }
 
 test "Esc puts a carried room back, and other keys don't act on the castle meanwhile" {

@@ -1,6 +1,6 @@
 // A game from start to finish: the castle, the mountains ahead, and the log of the moves so far.
 import random
-import ./board { Spot }
+import ./board { Offset, Spot }
 import ./castle { Castle, is_cheered, is_planed, stand_alike }
 import ./change { Change, tells_every_loss }
 import ./deal
@@ -23,6 +23,9 @@ pub data Entry {
 
   // The rooms that had been used to help with that mountain, and no longer do.
   help_lost: List<Room>,
+
+  // How far a shift took its room.
+  offset: Offset,
 }
 
 pub type Voyage {
@@ -200,6 +203,12 @@ pub fn Voyage.after(self, move: Move) -> Voyage {
       and entry.mountain == @route.mountains[@crossed]
   }
 
+  // A shift's entry has the way from the room's old square to its new one.
+  claim if succeeds and move is :shift(room, spot) {
+    (from, way) = (@castle.tiles[room].spot, result.log[@log.size].offset)
+    from.column + way.right == spot.column and from.row + way.down == spot.row
+  }
+
   // The rooms that stop helping with the peak are named too, and no others.
   claim if succeeds and move is not :cross {
     every room: Room {
@@ -209,13 +218,14 @@ pub fn Voyage.after(self, move: Move) -> Voyage {
   }
 
   mountain = @ahead() else fail Refusal.arrived
-  var next = copy self
+  var next = copy self, offset = Offset {}
   match move {
     :drop(room) => next.castle = @castle.without(room)
     :shift(room, spot) => {
       if @shifts_left == 0 { fail Refusal.no_shifts }
       next.castle = @castle.shifted(room, spot)
       next.shifts_left -= 1
+      offset = @castle.tiles[room].spot.offset_to(spot)
     }
     :use(room) => next.use(room)
     :cross => {
@@ -229,7 +239,7 @@ pub fn Voyage.after(self, move: Move) -> Voyage {
 
   change = Change.between(@castle, next.castle)
   help_lost = @used.filter(room => @is_helping(room) and not next.castle.works(room))
-  next.log.push(Entry { move, mountain, castle: Frozen.of(next.castle), change, help_lost })
+  next.log.push(Entry { move, mountain, castle: Frozen.of(next.castle), change, help_lost, offset })
   next
 }
 
