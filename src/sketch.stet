@@ -22,6 +22,20 @@ const spots: List<Spot> = List.filled_by(board.rows * board.columns, i => Spot {
   row: i / board.columns,
 })
 
+fn squares_within(steps: Int, bit: Int) -> Squares {
+  var squares = u64(1) << bit
+  for _ in 0..steps { squares |= around(squares) & whole_board }
+  squares
+}
+
+const whole_board: Squares = u64(spots.sum(spot => Int(square_of(spot))))
+
+// The squares that are near each bit, for each number of steps.
+const within_steps: List<List<Squares>> = List.filled_by(
+  board.rows + board.columns,
+  steps => List.filled_by(board.rows * stride, bit => squares_within(steps, bit)),
+)
+
 const givers: List<Room> = Room.all.filter(room => room.gives is not none)
 
 // A room that has gone is on this bit, which isn't on the board.
@@ -35,6 +49,8 @@ pub type Sketch {
   used: [Bool; room_count] = [false; room_count],
   built: Squares = 0,
   working: Squares = 0,
+  // For each supply, the squares whose rooms need it. It means nothing outside `built`.
+  needy: [Squares; 4] = [0; 4],
   pub readonly shifts_left: Int,
   pub readonly uses_left: Int,
   pub readonly weight: Int = 0,
@@ -74,6 +90,8 @@ pub fn Sketch.free_spots(self) -> List<Spot> {
 fn Sketch.place(edit self, room: Room, square: Squares) {
   @built = (@built & ~@square(room)) | square
   @bits[Int(room)] = u8(square.trailing_zeros())
+  for edit squares in @needy { squares &= ~square }
+  for supply in room.needs { @needy[Int(supply)] |= square }
 }
 
 fn Sketch.attached(self) -> Squares {
@@ -85,52 +103,42 @@ fn Sketch.attached(self) -> Squares {
   }
 }
 
-// The squares that each supply gets to.
-fn Sketch.supplied(self) -> [Squares; 4] {
-  var supplied = [u64(0); 4], idle = @built
+// Starts with the rooms that need nothing, and follows their supplies outwards.
+fn Sketch.supplied(self) -> Squares {
+  var lacking = @needy, working = u64(0)
   loop {
-    idle_before = idle
+    started = @built & ~working & ~(lacking[0] | lacking[1] | lacking[2] | lacking[3])
+    if started == 0 { return working }
+    working |= started
     for giver in givers {
-      if @is_on(giver, idle) and @is_supplied(giver, supplied) and giver.gives is some(supply) {
-        var reach = @square(giver)
-        idle &= ~reach
-        for _ in 0..giver.reach { reach |= around(reach) & whole_board }
-        supplied[Int(supply)] |= reach
+      if @is_on(giver, started) and giver.gives is some(supply) {
+        lacking[Int(supply)] &= ~within_steps[giver.reach][@bits[Int(giver)]]
       }
     }
-
-    if idle == idle_before { return supplied }
   }
-}
-
-const whole_board: Squares = u64(spots.sum(spot => Int(square_of(spot))))
-
-fn Sketch.is_supplied(self, room: Room, supplied: [Squares; 4]) -> Bool {
-  room.needs.all(supply => @is_on(room, supplied[Int(supply)]))
 }
 
 // Lets whatever is cut off fall, and works out what works and the totals.
 fn Sketch.settle(edit self) {
   @built = @attached()
-  supplied = @supplied()
-  (@working, @weight, @lean, @comfort) = (0, 0, 0, 0)
+  @working = @supplied()
+  var weight = 0, lean = 0, comfort = 0
   for i, room in Room.all {
     if not @has(room) {
       @bits[i] = overboard
       continue
     }
 
-    if @is_supplied(room, supplied) { @working |= @square(room) }
-    @weight += @weights[i]
-    @lean += Int(@weights[i]) * (Int(@bits[i]) % stride - keep_spot.column)
+    weight += @weights[i]
+    lean += Int(@weights[i]) * (Int(@bits[i]) % stride - keep_spot.column)
+    if @works(room) {
+      next_door = around(@square(room)) & @working
+      liked = likes(room).count(other => @is_on(other, next_door))
+      comfort += Int(room.comfort) + @cheer[i] + neighbor_bonus * liked
+    }
   }
 
-  for i, room in Room.all {
-    if not @works(room) { continue }
-    next_door = around(@square(room)) & @working
-    liked = likes(room).count(other => @is_on(other, next_door))
-    @comfort += Int(room.comfort) + @cheer[i] + neighbor_bonus * liked
-  }
+  (@weight, @lean, @comfort) = (weight, lean, comfort)
 }
 
 // The tons and the lean by which the castle would fail to cross.
