@@ -1,0 +1,144 @@
+// Looks for a good way over all the mountains ahead. It's a beam search: it keeps a few promising
+// plans, tries every move after each, and keeps a few of those. It uses no clock and no chance.
+import ./mountains { Mountain }
+import ./rooms { Room }
+import ./sketch { Sketch, helpers }
+import ./voyage { Move, Voyage }
+
+// How many plans of a kind are kept. More give slightly better advice, and take longer.
+const beam_width = 6
+
+// What counts against a plan, in hundredths of a comfort. These were tuned on deals 1 to 300.
+const cost_per_ton = 60
+const cost_per_ton_over = 100
+const cost_per_lean_over = 30
+const cost_per_move = 5
+
+// Some moves, and what they leave.
+data Plan { moves: List<Move>, sketch: Sketch }
+
+// The best few plans that have been offered, with the best first.
+type Shortlist { plans: List<Plan> = [], ratings: List<Int> = [] }
+
+fn Shortlist.wants(self, rating: Int) -> Bool {
+  @ratings.size < beam_width or rating > @ratings[beam_width - 1]
+}
+
+fn Shortlist.offer(edit self, rating: Int, take plan: Plan) {
+  // The same moves in another order would otherwise fill the list.
+  if @plans.find_where(other => totals(other.sketch) == totals(plan.sketch)) is some(twin) {
+    if @ratings[twin] >= rating { return }
+    @plans.remove(twin)
+    @ratings.remove(twin)
+  }
+
+  place = @ratings.count(other => other >= rating)
+  @plans.insert(place, plan)
+  @ratings.insert(place, rating)
+  @plans.truncate(beam_width)
+  @ratings.truncate(beam_width)
+}
+
+fn totals(sketch: Sketch) -> (Int, Int, Int) { (sketch.weight, sketch.lean, sketch.comfort) }
+
+// A crossing after no helper, one or two. Nothing is gained by using a helper any earlier.
+const ways_to_cross: List<List<Move>> = list_ways_to_cross()
+
+fn list_ways_to_cross() -> List<List<Move>> {
+  var ways: List<List<Move>> = [[:cross]]
+  for room in helpers { ways.push([:use(room), :cross]) }
+  for i, first in helpers {
+    for second in helpers[i + 1..] { ways.push([:use(first), :use(second), :cross]) }
+  }
+
+  ways
+}
+
+// Returns none if one of the moves isn't allowed.
+fn Plan.then(self, moves: [Move], peak: Mountain) -> Plan? {
+  var sketch = @sketch
+  for move in moves { sketch = try sketch.after(move, peak) }
+  Plan { moves: @moves + moves, sketch }
+}
+
+// Crosses with as few helpers as will do. Returns none if they aren't enough.
+fn Plan.then_cross(self, peak: Mountain) -> Plan? {
+  for moves in ways_to_cross {
+    if @then(moves, peak) is some(plan) { return plan }
+  }
+
+  none
+}
+
+// This leaves out the Crane, whose shifts doubled the time and didn't raise the scores.
+fn moves_to_try(sketch: Sketch, peak: Mountain) -> List<Move> {
+  // Once the castle can cross, any other drop can wait for a later peak.
+  may_drop = sketch.excess(peak) != (0, 0)
+  spots = if sketch.shifts_left > 0 { sketch.free_spots() } else { [] }
+  var moves = List<Move>()
+  for room in Room.all {
+    if not sketch.has(room) { continue }
+    if may_drop { moves.push(:drop(room)) }
+    if room != :crane and not helpers.has(room) { moves.push(:use(room)) }
+    for spot in spots { moves.push(:shift(room, spot)) }
+  }
+
+  moves
+}
+
+// Weight counts against a castle only while there's a later peak to shed it for.
+fn worth(sketch: Sketch, move_count: Int, is_last: Bool) -> Int {
+  burden = if is_last { 0 } else { cost_per_ton * sketch.weight }
+  100 * sketch.comfort - burden - cost_per_move * move_count
+}
+
+// A guess at what's still to be paid before the castle can cross.
+fn cost_to_cross(sketch: Sketch, peak: Mountain, is_last: Bool) -> Int {
+  (tons, lean) = sketch.excess(peak)
+  tons * (cost_per_ton_over + if is_last { cost_per_ton } else { 0 }) + lean * cost_per_lean_over
+}
+
+// Returns the best few ways to carry these plans over the peak. There's always one, since rooms are
+// dropped until the castle can cross, and the bare keep can.
+fn over_peak(take plans: List<Plan>, peak: Mountain, is_last: Bool) -> List<Plan> {
+  var crossed = Shortlist {}
+  for plan in plans {
+    over = plan.then_cross(peak) else continue
+    crossed.offer(worth(plan.sketch, plan.moves.size, is_last), over)
+  }
+
+  while not plans.is_empty() {
+    // A plan competes only with those that have as many shifts and uses left. Otherwise they'd all
+    // spend theirs on the first small gain.
+    var kinds = Map<(Int, Int), Shortlist>()
+    for plan in plans {
+      for move in moves_to_try(plan.sketch, peak) {
+        sketch = plan.sketch.after(move, peak) else continue
+        rating = worth(sketch, plan.moves.size + 1, is_last)
+        if not crossed.wants(rating) { continue }
+
+        next = Plan { moves: plan.moves + [move], sketch }
+        if next.then_cross(peak) is some(over) { crossed.offer(rating, over) }
+        promise = rating - cost_to_cross(sketch, peak, is_last)
+        edit rivals = kinds.get_or_insert((sketch.shifts_left, sketch.uses_left), Shortlist {})
+        if rivals.wants(promise) { rivals.offer(promise, next) }
+      }
+    }
+
+    plans = kinds.values().flat_map(kind => copy kind.plans)
+  }
+
+  take crossed.plans
+}
+
+// Returns the moves of the best plan that was found, as far as its first crossing.
+pub fn way_over(voyage: Voyage) -> List<Move> {
+  require not voyage.has_arrived()
+
+  ahead = voyage.route.mountains[voyage.crossed..]
+  var plans: List<Plan> = [Plan { moves: [], sketch: Sketch.of(voyage) }]
+  for i, peak in ahead { plans = over_peak(plans, peak, i == ahead.size - 1) }
+
+  moves = plans[0].moves
+  copy moves[..(moves.find(:cross) else panic("a plan crosses every peak")) + 1]
+}

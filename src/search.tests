@@ -1,0 +1,52 @@
+import random
+import ./castle { Castle }
+import ./model { Model }
+import ./mountains { Limit, Route }
+
+fn followed(take voyage: Voyage) -> Voyage {
+  for move in way_over(voyage) { voyage = voyage.after(move) }
+  voyage
+}
+
+fn score_by_following(take voyage: Voyage) -> Int {
+  while not voyage.has_arrived() { voyage = followed(voyage) }
+  voyage.castle.comfort()
+}
+
+test "following it on deals 1 to 20 scores at least 55 on average, and never under 30" {
+  set_time_limit(120s)
+  scores = List.filled_by(20, i => score_by_following(Voyage.deal(u32(i + 1))))
+  expect scores.sum() >= 55 * 20 and scores.all(score => score >= 30)
+}
+
+fn trip(plan: [Str], limits: [Limit]) -> Voyage {
+  cards = limits.map(limit => Mountain { name: "Peak", limit, weather: :calm })
+  Voyage(Route.of(cards) else panic("the limits rise"), Castle.from_plan(plan))
+}
+
+test "a castle with nothing to gain just crosses" {
+  expect way_over(trip(["keep"], [30, 20])) == [:cross]
+  expect way_over(trip(["lookout keep ballast"], [30, 20])) == [:cross]
+}
+
+test "lift is used where it spares a room" {
+  expect way_over(trip(["cellar lookout .", ". keep hearth"], [20])) == [:use(:lookout), :cross]
+}
+
+test "after any moves, the model allows each step, and only the last one crosses" (seed: u32) {
+  set_time_limit(120s)
+  var voyage = Voyage.deal(seed), rng = random.new(seed)
+  var model = Model(voyage.castle.tiles, voyage.route.mountains)
+  for _ in 0..rng.below(100) {
+    move = model.some_move(edit rng)
+    if move is :cross and model.ahead.size == 1 { break }
+    model = model.after(move) else continue
+    voyage = voyage.after(move)
+  }
+
+  moves = way_over(voyage)
+  expect moves.find(:cross) == moves.size - 1
+  for move in moves {
+    model = model.after(move) else panic("the model refuses a step")
+  }
+}
