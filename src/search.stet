@@ -131,13 +131,51 @@ fn over_peak(take plans: List<Plan>, peak: Mountain, is_last: Bool) -> List<Plan
   take crossed.plans
 }
 
+// At the last peak, every way over with up to this many drops is tried.
+const drops_to_try = 3
+
+// The most comfortable crossing after dropping up to `count` of these rooms. The order of the drops
+// doesn't change what's left, so only one is tried.
+fn Plan.best_by_drops(self, rooms: [Room], count: Size, peak: Mountain) -> Plan? {
+  var best = @then_cross(peak)
+  if count == 0 { return best }
+  for i, room in rooms {
+    lighter = @then([:drop(room)], peak) else continue
+    found = lighter.best_by_drops(rooms[i + 1..], count - 1, peak) else continue
+    if best is not some(other) or found.merit() > other.merit() { best = found }
+  }
+
+  best
+}
+
+fn Plan.merit(self) -> (Int, Int) { (@sketch.comfort, -@moves.size) }
+
+// Changes the end of a plan for the last peak wherever a few drops would do better. It looks again
+// before each move, since the rest of a course is the advice for that position too.
+fn with_best_ending(take plan: Plan, start: Plan, peak: Mountain) -> Plan {
+  var done = 0
+  while done < plan.moves.size {
+    so_far = start.then(plan.moves[..done], peak) else panic("a plan's moves are allowed")
+    if so_far.best_by_drops(Room.all, drops_to_try, peak) is some(other)
+        and other.merit() > plan.merit() {
+      plan = other
+    }
+
+    done += 1
+  }
+
+  plan
+}
+
 // Returns the moves of the best plan that was found, as far as its first crossing.
 pub fn way_over(voyage: Voyage) -> List<Move> {
   require not voyage.has_arrived()
 
   ahead = voyage.route.mountains[voyage.crossed..]
-  var plans: List<Plan> = [Plan { moves: [], sketch: Sketch.of(voyage) }]
+  start = Plan { moves: [], sketch: Sketch.of(voyage) }
+  var plans: List<Plan> = [start]
   for i, peak in ahead { plans = over_peak(plans, peak, i == ahead.size - 1) }
+  if ahead is [last] { return with_best_ending(plans[0], start, last).moves }
 
   moves = plans[0].moves
   copy moves[..(moves.find(:cross) else panic("a plan crosses every peak")) + 1]

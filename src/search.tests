@@ -1,7 +1,7 @@
 import random
 import ./castle { Castle }
 import ./model { Model }
-import ./mountains { Limit, Route }
+import ./mountains { Limit, Route, Weather }
 
 fn followed(take voyage: Voyage) -> Voyage {
   for move in way_over(voyage) { voyage = voyage.after(move) }
@@ -49,4 +49,48 @@ test "after any moves, the model allows each step, and only the last one crosses
   for move in moves {
     model = model.after(move) else panic("the model refuses a step")
   }
+}
+
+// Whether more than `comfort` can cross after up to `drops` drops and any helpers, in any order.
+fn can_beat(model: Model, comfort: Int, drops: Size) -> Bool {
+  // None of those moves adds comfort.
+  if model.comfort() <= comfort { return false }
+  model.after(:cross) is not none or model.aboard().any(room => {
+    is_helper = room is :boiler | :dynamo | :lookout | :ballast
+    is_helper and model.after(:use(room)) is some(helped) and can_beat(helped, comfort, drops)
+      or drops > 0 and model.after(:drop(room)) is some(rest) and can_beat(rest, comfort, drops - 1)
+  })
+}
+
+// Follows the advice for some peaks, and then faces a last one, perhaps after a move or two there.
+fn expect_unbeaten_at_the_last_peak(seed: u32) {
+  var voyage = Voyage.deal(seed), rng = random.new(seed)
+  for _ in 0..rng.between(4, 6) { voyage = followed(voyage) }
+  limit = max(voyage.castle.weight() - rng.between(5, 30), 20)
+  peak = Mountain { name: "Last", limit, weather: Weather.all[rng.below(Weather.all.size)] }
+  voyage = Voyage(Route.of([peak]) else panic("there's one peak"), voyage.castle)
+
+  var model = Model(voyage.castle.tiles, [peak])
+  for _ in 0..rng.below(8) {
+    move = model.some_move(edit rng)
+    if move is :cross | :drop(_) { continue }
+    model = model.after(move) else continue
+    voyage = voyage.after(move)
+  }
+
+  score = score_by_following(voyage)
+  for move in way_over(voyage) {
+    expect not can_beat(model, score, 3)
+    model = model.after(move) else panic("the model refuses a step")
+  }
+}
+
+test "three drops never beat the way over the last peak, from any step of it" (seed: u32) {
+  set_time_limit(120s)
+  expect_unbeaten_at_the_last_peak(seed)
+}
+
+test "three drops don't beat it where they beat the beam search alone" {
+  set_time_limit(120s)
+  expect_unbeaten_at_the_last_peak(u32(each(91, 131, 225)))
 }
