@@ -1,0 +1,49 @@
+import random
+import ./model { Model }
+import ./story
+
+fn Course.moves_left(self) -> List<Move> { @steps[@done..].map(step => step.move) }
+
+test "a course has to be allowed, and to end at its first crossing" {
+  voyage = Voyage.deal(1)
+  expect Course.of(voyage, [:drop(:ballroom), :cross]) is not none
+  expect Course.of(voyage, []) is none
+  expect Course.of(voyage, [:cross]) is none
+  expect Course.of(voyage, [:drop(:ballroom)]) is none
+  expect Course.of(voyage, [:drop(:ballroom), :drop(:ballroom), :cross]) is none
+  expect Course.of(voyage, [:drop(:ballroom), :cross, :drop(:larder)]) is none
+}
+
+test "a course goes on only after its own next step" {
+  course = Course.of(Voyage.deal(1), [:drop(:ballroom), :cross]) else panic("that's allowed")
+  expect course.after(:drop(:larder)) is none
+  rest = course.after(:drop(:ballroom)) else panic("that's the step")
+  expect rest.moves_left() == [:cross] and rest.after(:cross) is none
+}
+
+test "after any moves, each step logs what it showed, and leaves the rest as the advice" (
+  seed: u32,
+) {
+  set_time_limit(120s)
+  var voyage = Voyage.deal(seed), earlier = List<Voyage>(), rng = random.new(seed)
+  var model = Model(voyage.castle.tiles, voyage.route.mountains)
+  for _ in 0..rng.below(60) {
+    move = model.some_move(edit rng)
+    if move is :cross and model.ahead.size == 1 { break }
+    model = model.after(move) else continue
+    earlier.push(voyage)
+    if move is :cross { earlier.clear() }
+    voyage = voyage.after(move)
+  }
+
+  course = Course.plot(earlier, voyage)
+  crossed = voyage.crossed
+  for i, step in course.steps {
+    expect Course.plot(earlier, voyage).moves_left() == course.moves_left()[i..]
+    earlier.push(voyage)
+    voyage = voyage.after(step.move)
+    expect story.tell(voyage.log[voyage.log.size - 1]) == story.tell(step.entry())
+  }
+
+  expect voyage.crossed == crossed + 1
+}
