@@ -1,10 +1,11 @@
 // What the player is doing with the voyage. This module knows nothing about the screen.
 import ./board { Spot, keep_spot }
+import ./course { Course }
 import ./refusals { Refusal }
 import ./rooms { Room }
 import ./voyage { Move, Voyage }
 
-pub type Page = castle | log | rules
+pub type Page = castle | log | rules | course
 
 pub type Leaving = quit | new_deal
 
@@ -29,6 +30,9 @@ pub type App {
   pub readonly notice: Text = "",
 
   pub readonly fall: Fall? = none,
+
+  // The navigator's advice, if it has been asked for and still applies.
+  pub readonly course: Course? = none,
 
   // The voyage before each of the moves since the last peak.
   earlier: List<Voyage> = [],
@@ -158,6 +162,17 @@ pub fn App.undo(edit self) {
   @fall = none
   @carried = none
   @notice = ""
+  @course = none
+}
+
+pub fn App.ask(edit self) {
+  // **Asking changes nothing** in the voyage or in what can be undone, and moves nothing.
+  claim identical(@voyage, old @voyage) and identical(@earlier, old @earlier)
+  claim @cursor == old @cursor and @carried == old @carried
+
+  if @voyage.has_arrived() or @carried is not none { return }
+  if @course is none { @course = Course.plot(@earlier, @voyage) }
+  @page = :course
 }
 
 pub fn App.keep_falling(edit self) {
@@ -181,4 +196,5 @@ fn App.play(edit self, move: Move) {
   if move is :cross { @earlier.clear() }
   @carried = none
   @notice = ""
+  @course = none
 }

@@ -1,6 +1,8 @@
-// The two pages that cover the game: the log and the rules.
+// The pages that cover the game: the log, the navigator's course and the rules.
 import extra/term_ui as ui
 import extra/tui { Run }
+import ./cards { lean_mark }
+import ./course { Course, Step }
 import ./palette
 import ./panel
 import ./story
@@ -9,17 +11,16 @@ import ./voyage { Voyage }
 // The name of whichever page's list is scrolling.
 pub const scroller = "page"
 
-fn page(title: Str, body: fn()) {
+fn key_hint(key: Str, label: Str) -> List<Run> {
+  [Run { text: key, style: palette.key }, Run { text: " {label}  ", style: palette.faint }]
+}
+
+fn page(title: Str, more_keys: [Run] = [], body: fn()) {
   ui.column(height: :fill, padding: (1, 0), style: palette.plain, () => {
     ui.label(title, style: palette.strong)
     ui.separator()
     body()
-    ui.styled_text([
-      Run { text: "arrows", style: palette.key },
-      Run { text: " scroll  ", style: palette.faint },
-      Run { text: "Esc", style: palette.key },
-      Run { text: " back to the castle", style: palette.faint },
-    ])
+    ui.styled_text(key_hint("arrows", "scroll") + more_keys + key_hint("Esc", "back to the castle"))
   })
 }
 
@@ -37,6 +38,23 @@ pub fn show_log(seed: u32, voyage: Voyage) {
 
     if voyage.score() is some(score) { ui.label(story.arrival(score), style: palette.strong) }
   })
+}
+
+pub fn show_course(course: Course) {
+  title = "The navigator's course over {course.crossing().entry().mountain.name}"
+  page(title, key_hint("Enter", "follow it"), () => {
+    ui.scroll_list(scroller, course.steps.size - course.done, i => ui.row(() => {
+      ui.label("{course.done + i + 1}.", style: palette.key, width: :fixed(4))
+      ui.styled_text(panel.told(course.steps[course.done + i].entry()), width: :fill)
+    }))
+
+    ui.label(figures_at(course.crossing()), style: palette.strong)
+  })
+}
+
+fn figures_at(crossing: Step) -> Text {
+  (castle, limit) = (crossing.before.castle, crossing.before.max_weight(crossing.entry().mountain))
+  "At the crossing: load {castle.weight()}t, limit {limit}t, lean {lean_mark(castle.lean())}."
 }
 
 const rules: List<(Text, Text)> = [
@@ -70,6 +88,11 @@ const rules: List<(Text, Text)> = [
       + "Kitchen make theirs more comfortable.",
   ),
   ("Undo", "z takes moves back, until c takes you over the peak."),
+  (
+    "Ask",
+    "a asks the navigator for a course over the next peak, and Enter there readies each step in "
+      + "turn. It costs nothing, but the arrival counts it.",
+  ),
 ]
 
 pub fn show_rules() {

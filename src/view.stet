@@ -44,6 +44,7 @@ pub fn show(edit app: App) {
       :castle => ui.canvas((edit frame) => draw(edit frame, app))
       :log => pages.show_log(app.seed, app.voyage)
       :rules => pages.show_rules()
+      :course => pages.show_course(app.course else panic("its page opens with a course"))
     }
   })
 }
@@ -84,6 +85,7 @@ fn press(edit app: App, key: Key) {
     :down | :char('j') => app.move_cursor(0, 1)
     :tab => app.page = :log
     :char('?') => app.page = :rules
+    :char('a') => app.ask()
     :char('n') => ask_to_leave(edit app, :new_deal)
     :char('q') => ask_to_leave(edit app, :quit)
     else => if app.carried is none {
@@ -147,15 +149,16 @@ fn draw_panel(edit frame: Frame, left: Int, top: Int, app: App) {
   if has_keys { draw_keys(edit frame, left, top + panel.height, app) }
 }
 
+const cross_now = "cross now!"
+
 fn draw_keys(edit frame: Frame, left: Int, row: Int, app: App) {
+  hints = keys(app)
+  is_tight = hints.map(((key, label)) => "{key} {label}").join("  ").size >= width
+  gap = if is_tight { " " } else { "  " }
   frame.put(left, row, "", palette.plain)
-  for (key, label) in keys(app) {
+  for (key, label) in hints {
     frame.append(key, palette.key)
-    can_cross = key == "c" and app.voyage.allows(:cross)
-    frame.append(
-      " {label}{if can_cross { " now!" } else { "" }}  ",
-      if can_cross { palette.good } else { palette.faint },
-    )
+    frame.append(" {label}{gap}", if label == cross_now { palette.good } else { palette.faint })
   }
 }
 
@@ -174,7 +177,8 @@ fn keys(app: App) -> List<(Text, Text)> {
     ("s", "shift"),
     ("u", "use"),
     ("z", "undo"),
-    ("c", "cross"),
+    ("c", if app.voyage.allows(:cross) { cross_now } else { "cross" }),
+    ("a", "ask"),
     ("Tab", "log"),
     ("?", "rules"),
     ("n", "new"),

@@ -254,7 +254,7 @@ test "a terminal that's too small says so, and takes no moves" {
 }
 
 test "no key makes a move while the previews are covered, or a question is open" {
-  cover = each("\t", "?", "n", "q")
+  cover = each("\t", "?", "a", "n", "q")
   var app = App.new(1), session = ui.Session.new((80, 24))
 
   // After this drop, the cursor is on the Dynamo, and any of these keys would otherwise act.
