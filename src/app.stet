@@ -33,6 +33,7 @@ pub type App {
 
   // The navigator's advice, if it has been asked for and still applies.
   pub readonly course: Course? = none,
+  pub readonly is_following: Bool = false,
 
   // The voyage before each of the moves since the last peak.
   earlier: List<Voyage> = [],
@@ -162,7 +163,27 @@ pub fn App.undo(edit self) {
   @fall = none
   @carried = none
   @notice = ""
-  @course = none
+  @stop_following()
+}
+
+// The next step of the course that's being followed.
+pub fn App.step(self) -> Move? {
+  if @is_following { @course?.next_step().move } else { none }
+}
+
+// Whether the navigator picked up the room that's being carried.
+pub fn App.carries_for_navigator(self) -> Bool {
+  @step() is some(:shift(room, _)) and @carried == room
+}
+
+// Whether the step's ordinary key would make it now.
+pub fn App.is_step_ready(self) -> Bool {
+  move = @step() else return false
+  @leaving is none and match move {
+    :drop(_) | :shift(_, _) => @pending() == move
+    :use(room) => @carried is none and @selected() == room
+    :cross => @carried is none
+  }
 }
 
 pub fn App.ask(edit self) {
@@ -170,9 +191,30 @@ pub fn App.ask(edit self) {
   claim identical(@voyage, old @voyage) and identical(@earlier, old @earlier)
   claim @cursor == old @cursor and @carried == old @carried
 
-  if @voyage.has_arrived() or @carried is not none { return }
+  if @voyage.has_arrived() or @carried is not none and not @carries_for_navigator() { return }
   if @course is none { @course = Course.plot(@earlier, @voyage) }
   @page = :course
+}
+
+pub fn App.follow(edit self) {
+  @page = :castle
+  @is_following = @course is not none
+  @notice = ""
+  @ready_step()
+}
+
+pub fn App.stop_following(edit self) {
+  @course = none
+  @is_following = false
+}
+
+fn App.ready_step(edit self) {
+  move = @step() else return
+  match move {
+    :drop(room) | :use(room) => (@carried, @cursor) = (none, @voyage.castle.tiles[room].spot)
+    :shift(room, spot) => (@carried, @cursor) = (room, spot)
+    :cross => @carried = none
+  }
 }
 
 pub fn App.keep_falling(edit self) {
@@ -196,5 +238,7 @@ fn App.play(edit self, move: Move) {
   if move is :cross { @earlier.clear() }
   @carried = none
   @notice = ""
-  @course = none
+  @course = if @is_following and @course is some(course) { course.after(move) } else { none }
+  @is_following = @course is not none
+  @ready_step()
 }

@@ -1,10 +1,10 @@
 // Asks the navigator by the keys, and reads the answers off the screen.
+import random
 import extra/term_ui as ui
-import ./app { App }
 import ./cards { lean_mark }
 import ./model { Model }
-import ./story
 import ./view
+import ./voyage { Move }
 
 const escape = "\x1b"
 
@@ -102,4 +102,168 @@ test "the row of keys and the rules name a" {
   expect Game(1, "d").words().ends_with("c cross now! a ask Tab log ? rules n new q quit")
   expect Game(1, "?").words().contains("a asks the navigator")
   expect Game(1, "?").words().contains("the arrival counts it.")
+}
+
+fn Game.line(self) -> Text? {
+  Text((try @screen.lines().first_where(line => line.contains("Navigator"))).trim())
+}
+
+fn Game.named_key(self) -> Text? {
+  Text((try (try @line()).cut_text("press ").1).trim_suffix("."))
+}
+
+fn Game.take_step(edit self) { @press(@named_key() else panic("no key is named")) }
+
+// Asks, follows the course to its end, and expects the log to gain just what the page showed.
+fn Game.follow_course(edit self) {
+  (logged, crossed) = (@app.voyage.log.size, @app.voyage.crossed)
+  @press("a")
+  steps = @steps()
+  @press("\r")
+  for i, step in steps {
+    key = @named_key() else panic("no key is named")
+    words = step.trim_prefix("{i + 1}. ")
+    expect @line() == "Navigator, step {i + 1} of {steps.size}: press {key}."
+    expect @words().contains(if key == "c" { "c cross now!" } else { "{key} {words}" })
+    expect @app.voyage.log.size == logged + i
+    @press(key)
+    expect story.log_lines(@app.voyage)[logged + i].trim() == words
+  }
+
+  expect @app.voyage.crossed == crossed + 1 and @line() is none and @app.carried is none
+}
+
+test "following the named keys logs each course word for word, and arrives" {
+  var game = Game(1, "")
+  for _ in 0..7 { game.follow_course() }
+  expect game.app.voyage.score() is some(score) and score >= 30
+}
+
+test "a castle that the Joinery has unbalanced gets a course with the use that's left" {
+  var game = Game(1, "dlllllkkkdjjjua")
+  expect (game.app.voyage.castle.weight(), game.app.voyage.castle.lean()) == (140, -22)
+  moves = (game.app.course else panic("it was asked for")).steps.map(step => step.move)
+  expect moves.count(move => move is :use(_)) <= 1 and not moves.has(:use(:joinery))
+  game.press(escape)
+  game.follow_course()
+}
+
+// Follows deal 1 until the navigator names this key, with a move behind it to undo.
+fn ready_for(key: Str) -> Game {
+  var game = Game(1, "")
+  loop {
+    game.press("a\r")
+    game.take_step()
+    if game.named_key() == key { return game }
+  }
+}
+
+test "undoing the first step gives back the castle as it was dealt" {
+  var game = Game(1, "a\r")
+  game.take_step()
+  game.press("z")
+  expect game.app.voyage == App.new(1).voyage and game.app.carried is none and game.line() is none
+}
+
+test "an undo or Esc ends the following, even while a room is carried for it" {
+  var game = ready_for(each("d", "s", "u", "c"))
+  logged = game.app.voyage.log.size
+  key = each("z", escape)
+  game.press(key)
+  expect game.line() is none and game.app.carried is none
+  expect game.app.voyage.log.size == if key == "z" { logged - 1 } else { logged }
+}
+
+test "a page, a question or a key that isn't the step's leaves the step ready" {
+  var game = ready_for(each("d", "s", "u", "c"))
+  screen = copy game.screen
+  for keys in ["\t\x1b", "?\r", "a\x1b", "a\r\r", "q\x1b", "nn", " ", "x"] {
+    game.press(keys)
+    expect game.screen == screen
+  }
+}
+
+test "a refused key doesn't end the following" {
+  game = Game(1, "a\rz")
+  expect game.screen.contains("nothing to undo") and game.line() == Game(1, "a\r").line()
+}
+
+test "away from the step, the line names its room, and a and Enter ready it again" {
+  (key, verb) = each(("d", "drop"), ("s", "shift"), ("u", "use"))
+  var game = ready_for(key)
+  screen = copy game.screen
+  room = game.app.carried else game.app.selected() else panic("the step is ready")
+  game.press(if game.app.cursor.row == 0 { "j" } else { "k" })
+  expect game.named_key() is none and game.screen.contains(": {verb} the {room.title}")
+  game.press("a\r")
+  expect game.screen == screen
+}
+
+test "the line names the mountain while c wouldn't cross it" {
+  var game = ready_for("c")
+  game.press("q")
+  expect game.named_key() is none and game.screen.contains(": cross Molehill.")
+}
+
+test "a while following shows the rest of the same course" {
+  var game = Game(1, "a")
+  steps = game.steps()
+  for done in 1..steps.size {
+    game.press("\r")
+    game.take_step()
+    game.press("a")
+    expect game.steps() == steps[done..]
+  }
+}
+
+// The move that a key would make, found by trying it on a copy of the game.
+fn Game.move_by(self, key: Str) -> Move? {
+  var trial = Game { app: @app, session: ui.Session.new((80, 24)) }
+  trial.press(key)
+  trial.app.voyage.log.get(@app.voyage.log.size)?.move
+}
+
+const stray_keys: List<Char> = "hjklhjklddssuuzcaa\r\r\x1b\t ".char_list()
+
+test "whatever is typed, the line lasts as long as the following, and its key is true" (seed: u32) {
+  set_time_limit(120s)
+  var game = Game(seed, ""), rng = random.new(seed), to_follow = List<Move>()
+  for _ in 0..80 {
+    (before, is_on_course) = (copy game.app, game.screen.contains("navigator's course"))
+    keen = game.named_key() else Text(if is_on_course { "\r" } else { "a" })
+    key = if rng.below(2) == 0 { keen } else { "{stray_keys[rng.below(stray_keys.size)]}" }
+    game.press(key)
+
+    log = game.app.voyage.log
+    if log.get(before.voyage.log.size) is some(entry) and to_follow.first() == entry.move {
+      to_follow.remove(0)
+    } else if log.size != before.voyage.log.size or key == escape and before.page is :castle {
+      to_follow.clear()
+    } else if is_on_course and key == "\r" and to_follow.is_empty() {
+      to_follow = (before.course else panic("it's on the page")).steps.map(step => step.move)
+    }
+
+    if game.app.page is not :castle { continue }
+    expect (game.line() is none) == to_follow.is_empty()
+    step = to_follow.first() else continue
+    for other in ["d", "s", "u", "c"] {
+      expect (game.named_key() == other) == (game.move_by(other) == step)
+    }
+  }
+}
+
+test "picking up the step's room keeps the following, but d and a then do nothing" {
+  var game = ready_for("d")
+  game.press("s")
+  screen = copy game.screen
+  expect game.line() is not none and game.named_key() is none
+  game.press("da")
+  expect game.screen == screen
+}
+
+test "another move ends the following" {
+  var game = ready_for("u")
+  logged = game.app.voyage.log.size
+  game.press("d")
+  expect game.app.voyage.log.size == logged + 1 and game.line() is none
 }

@@ -22,7 +22,7 @@ table use_words(room: Room) -> Str {
 }
 
 // Like "2 left and 1 up".
-fn directions(offset: Offset) -> Text {
+pub fn directions(offset: Offset) -> Text {
   var parts = List<Text>()
   if offset.right < 0 { parts.push("{-offset.right} left") }
   if offset.right > 0 { parts.push("{offset.right} right") }

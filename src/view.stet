@@ -6,6 +6,7 @@ import ./balloon
 import ./board
 import ./cards
 import ./castle_art { Grid }
+import ./navigator
 import ./pages
 import ./palette
 import ./panel
@@ -52,6 +53,7 @@ pub fn show(edit app: App) {
 // Returns false to leave the key to the page's list.
 fn press_on_page(edit app: App, key: Key) -> Bool {
   match key {
+    :enter if app.page is :course => app.follow()
     :escape | :enter | :tab | :char('?' | 'q') => app.page = :castle
     :char('j') => ui.scroll_by(pages.scroller, 1)
     :char('k') => ui.scroll_by(pages.scroller, -1)
@@ -85,11 +87,17 @@ fn press(edit app: App, key: Key) {
     :down | :char('j') => app.move_cursor(0, 1)
     :tab => app.page = :log
     :char('?') => app.page = :rules
+    :escape => {
+      app.stop_following()
+      if app.carried is not none { app.put_back() }
+    }
     :char('a') => app.ask()
     :char('n') => ask_to_leave(edit app, :new_deal)
     :char('q') => ask_to_leave(edit app, :quit)
     else => if app.carried is none {
       press_to_choose(edit app, key)
+    } else if app.carries_for_navigator() {
+      press_to_shift_as_advised(edit app, key)
     } else {
       press_to_shift(edit app, key)
     }
@@ -110,7 +118,15 @@ fn press_to_choose(edit app: App, key: Key) {
 fn press_to_shift(edit app: App, key: Key) {
   match key {
     :enter | :char('s' | ' ') => app.confirm()
-    :escape => app.put_back()
+    else => {}
+  }
+}
+
+// Enter doesn't put this room down, since it may be the key that has just picked it up.
+fn press_to_shift_as_advised(edit app: App, key: Key) {
+  match key {
+    :char('s') => app.confirm()
+    :char('z') => app.undo()
     else => {}
   }
 }
@@ -137,6 +153,7 @@ fn draw(edit frame: Frame, app: App) {
   castle_art.draw_castle(edit frame, grid, app, next)
   balloon.draw_balloon(edit frame, left, balloon_top, outline, app.voyage, next)
   if app.fall is some(fall) { castle_art.draw_fall(edit frame, grid, fall, panel_top) }
+  navigator.draw_line(edit frame, left + 1, grid.top - 1, app)
   draw_panel(edit frame, left + 1, panel_top, app)
 }
 
@@ -169,7 +186,13 @@ fn keys(app: App) -> List<(Text, Text)> {
 
   if app.voyage.has_arrived() { return [("Tab", "log"), ("n", "new deal"), ("q", "quit")] }
   if app.carried is not none {
-    return [("arrows", "carry it"), ("s", "put it down"), ("Esc", "put it back")]
+    var hints: List<(Text, Text)> = [
+      ("arrows", "carry it"),
+      ("s", "put it down"),
+      ("Esc", "put it back"),
+    ]
+    if app.carries_for_navigator() { hints += [("z", "undo"), ("a", "ask")] }
+    return hints
   }
 
   [

@@ -1,0 +1,28 @@
+// The line that guides the player while a course is being followed.
+import extra/tui { Frame }
+import ./app { App }
+import ./palette
+import ./story
+import ./voyage { Entry }
+
+// The step's key, and what the step is.
+fn hints(entry: Entry) -> (Char, Text) {
+  match entry.move {
+    :drop(room) => ('d', "drop the {room.title}")
+    :shift(room, _) => ('s', "shift the {room.title} {story.directions(entry.offset)}")
+    :use(room) => ('u', "use the {room.title}")
+    :cross => ('c', "cross {entry.mountain.name}")
+  }
+}
+
+// It takes the row of the highest roofs, so that it never competes with a preview for space.
+pub fn draw_line(edit frame: Frame, left: Int, row: Int, app: App) {
+  course = app.course else return
+  if not app.is_following { return }
+
+  (key, deed) = hints(course.next_step().entry())
+  advice = if app.is_step_ready() { "press {key}" } else { deed }
+  line = "Navigator, step {course.done + 1} of {course.steps.size}: {advice}."
+  frame.put(0, row, " ".repeat(frame.columns), palette.plain)
+  frame.put(left, row, line, palette.key)
+}
