@@ -35,6 +35,10 @@ pub type App {
   pub readonly course: Course? = none,
   pub readonly is_following: Bool = false,
 
+  // The peaks before which the navigator was asked. It's not in the voyage, so undo leaves it
+  // alone.
+  pub readonly asked: Set<Size> = Set(),
+
   // The voyage before each of the moves since the last peak.
   earlier: List<Voyage> = [],
 }
@@ -193,6 +197,7 @@ pub fn App.ask(edit self) {
 
   if @voyage.has_arrived() or @carried is not none and not @carries_for_navigator() { return }
   if @course is none { @course = Course.plot(@earlier, @voyage) }
+  @asked.add(@voyage.crossed)
   @page = :course
 }
 

@@ -46,6 +46,7 @@ fn main() -> u8 {
   if ending is :quit and not app.voyage.log.is_empty() {
     Console.print("Throw the Ballroom Overboard, deal {app.seed}")
     for line in story.log_lines(app.voyage) { Console.print(line) }
+    if story.asking_record(app.voyage, app.asked.size) is some(line) { Console.print(line) }
   }
 
   match ending {

@@ -31,6 +31,19 @@ test "q asks before it abandons a voyage, and then prints the log" {
   )
 }
 
+test "the printed log ends with how often the navigator was asked, if at all" {
+  run_as_written()
+  (keys, record) = each(
+    ("a\x1ba\x1bca\x1bcccccc", "You asked the navigator before 2 of 7 peaks.\n"),
+    ("ccccccc", ""),
+  )
+
+  Env.arguments = ["1"]
+  Stdin.after(1s, "ldhjdlld{keys}q")
+  expect main() == 0
+  expect Stdout.out.ends_with("You arrive with 2 comfort. It's a roof, at least.\n{record}")
+}
+
 test "a deal's number is checked" {
   run_as_written()
   Env.arguments = [each("-1", "4294967296", "ballroom")]

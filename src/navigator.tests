@@ -137,6 +137,17 @@ test "following the named keys logs each course word for word, and arrives" {
   var game = Game(1, "")
   for _ in 0..7 { game.follow_course() }
   expect game.app.voyage.score() is some(score) and score >= 30
+  expect game.screen.contains("You asked the navigator before 7 of 7 peaks.")
+}
+
+test "at Mt Dread the course keeps as much as three drops and the Boiler would" {
+  var game = Game(18, "hhdllkdlkuc hhhkdllljujjuc hdlkkujjuc hhhhhhkkkdlljjjdllllllkdhhkujjuc")
+  game.press("dhhhkdlllkuc hhhhjdlkkkdllllljjdhhuhhhhuc")
+  expect game.app.voyage.ahead()?.name == "Mt Dread"
+  expect (game.app.voyage.castle.weight(), game.app.voyage.castle.comfort()) == (77, 54)
+  game.follow_course()
+  expect game.app.voyage.score() is some(score) and score >= 38
+  expect game.screen.contains("You asked the navigator before 1 of 7 peaks.")
 }
 
 test "a castle that the Joinery has unbalanced gets a course with the use that's left" {
@@ -266,4 +277,27 @@ test "another move ends the following" {
   logged = game.app.voyage.log.size
   game.press("d")
   expect game.app.voyage.log.size == logged + 1 and game.line() is none
+}
+
+test "the arrival counts each peak once, right after the verdict" {
+  game = Game(1, "{bare_keep}a{escape}a{escape}ca{escape}cccccc{each("", "\t")}")
+  expect game.words()
+    .contains("It's a roof, at least. You asked the navigator before 2 of 7 peaks.")
+}
+
+test "undo doesn't uncount a peak, and the log says nothing of it before the arrival" {
+  var game = Game(1, "da{escape}z{bare_keep}cccccc\t")
+  expect not game.screen.contains("You asked")
+  game.press("\tc")
+  expect game.screen.contains("before 1 of 7 peaks.")
+}
+
+test "an a that does nothing isn't counted" {
+  game = Game(1, "sa{escape}{bare_keep}ccccccca{each("", "\t")}")
+  expect game.screen.contains("You arrive") and not game.screen.contains("You asked")
+}
+
+test "a new deal starts with nothing asked or followed" {
+  game = Game(1, "a\rn")
+  expect game.app.asked.is_empty() and game.line() is none
 }

@@ -24,7 +24,7 @@ fn page(title: Str, more_keys: [Run] = [], body: fn()) {
   })
 }
 
-pub fn show_log(seed: u32, voyage: Voyage) {
+pub fn show_log(seed: u32, voyage: Voyage, peaks_asked: Size) {
   page("The log of deal {seed}", () => {
     if voyage.log.is_empty() { ui.label("Nothing has been thrown overboard yet.") }
     ui.scroll_list(scroller, voyage.log.size, follows_end: true, i => {
@@ -37,6 +37,7 @@ pub fn show_log(seed: u32, voyage: Voyage) {
     })
 
     if voyage.score() is some(score) { ui.label(story.arrival(score), style: palette.strong) }
+    if story.asking_record(voyage, peaks_asked) is some(text) { ui.label(text) }
   })
 }
 

@@ -77,10 +77,14 @@ fn describe(castle: Castle, room: Room) -> List<Run> {
   runs
 }
 
-fn ending(voyage: Voyage, score: Int) -> List<Paragraph> {
+fn ending(voyage: Voyage, score: Int, peaks_asked: Size) -> List<Paragraph> {
   var out: List<Paragraph> = [
     Paragraph { kind: :notice, runs: [run(story.arrival(score), palette.key)] },
   ]
+  if story.asking_record(voyage, peaks_asked) is some(text) {
+    out.push(Paragraph { kind: :notice, runs: [run(text)] })
+  }
+
   if story.ambition(score) is some(text) {
     out.push(Paragraph { kind: :detail, runs: [run(text)] })
   }
@@ -94,7 +98,7 @@ fn ending(voyage: Voyage, score: Int) -> List<Paragraph> {
 }
 
 fn paragraphs(app: App) -> List<Paragraph> {
-  if app.voyage.score() is some(score) { return ending(app.voyage, score) }
+  if app.voyage.score() is some(score) { return ending(app.voyage, score, app.asked.size) }
 
   var out = List<Paragraph>()
   next = app.preview()

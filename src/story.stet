@@ -103,6 +103,12 @@ pub fn arrival(score: Int) -> Text {
   "You arrive with {score} comfort. {rank.verdict}"
 }
 
+// Returns none unless the castle has arrived, and the navigator was asked before some peak.
+pub fn asking_record(voyage: Voyage, peaks_asked: Size) -> Text? {
+  if not voyage.has_arrived() or peaks_asked == 0 { return none }
+  "You asked the navigator before {peaks_asked} of {voyage.route.mountains.size} peaks."
+}
+
 // Returns none for the best rank.
 pub fn ambition(score: Int) -> Text? {
   next = try Rank.all.first_where(rank => rank.least > score)

@@ -43,7 +43,7 @@ pub fn show(edit app: App) {
     if app.fall is not none and ui.every("fall", 45ms) { app.keep_falling() }
     match app.page {
       :castle => ui.canvas((edit frame) => draw(edit frame, app))
-      :log => pages.show_log(app.seed, app.voyage)
+      :log => pages.show_log(app.seed, app.voyage, app.asked.size)
       :rules => pages.show_rules()
       :course => pages.show_course(app.course else panic("its page opens with a course"))
     }
