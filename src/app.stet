@@ -44,6 +44,8 @@ pub type App {
 }
   // Undo never takes the castle back over a mountain.
   claim every before in @earlier { before.crossed == @voyage.crossed }
+  // **The advice is never stale.** Its next step starts from the voyage as it is now.
+  claim if @course is some(course) { identical(course.steps[course.done].before, @voyage) }
   // **Every move is remembered for undo,** and nothing but a move or an undo changes the voyage.
   claim every method except [undo] {
     if @voyage.log.size == old @voyage.log.size {
@@ -55,6 +57,8 @@ pub type App {
       @voyage.crossed == old @voyage.crossed + 1 and @earlier.is_empty()
     }
   }
+  // Nothing but asking changes the record of it, not even an undo.
+  claim every method except [ask] { identical(@asked, old @asked) }
 
 // It's short enough to read off the screen and tell to a friend.
 pub fn random_seed() -> u32 { u32(Random.below(100_000)) }
@@ -167,7 +171,8 @@ pub fn App.undo(edit self) {
   @fall = none
   @carried = none
   @notice = ""
-  @stop_following()
+  @course = none
+  @is_following = false
 }
 
 // The next step of the course that's being followed.
@@ -233,6 +238,19 @@ const no_room = "There's no room there."
 fn App.refuse(edit self, why: Str) { @notice = why }
 
 fn App.play(edit self, move: Move) {
+  // **A step gives just the voyage that the course showed,** and so its log too.
+  claim if old @course is some(course) and course.next_step().move == move {
+    identical(@voyage, course.next_step().after)
+  }
+
+  // The following then goes on with the next step of the same course.
+  claim if (old self).step() == move and move is not :cross and old @course is some(was) {
+    @is_following
+      and @course is some(now)
+      and identical(now.steps, was.steps)
+      and now.done == was.done + 1
+  }
+
   next = @voyage.after(move) catch refusal { return @refuse(refusal.message) }
   lost = @voyage.castle.tiles.filter((room, _) => not next.castle.has(room))
   if not lost.is_empty() {

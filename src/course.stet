@@ -22,6 +22,10 @@ pub type Course {
   claim every i in 1..@steps.size { identical(@steps[i].before, @steps[i - 1].after) }
   // **The last step crosses the peak,** and no other does.
   claim every i, step in @steps { (step.move is :cross) == (i == @steps.size - 1) }
+  // **A course never strands you.** From any step of it, it ends just one peak further on.
+  claim every step in @steps {
+    @steps[@steps.size - 1].after.crossed == step.before.crossed + 1
+  }
 
 // Returns none unless the rules allow the moves, and just the last of them is a crossing.
 pub fn Course.of(start: Voyage, moves: [Move]) -> Course? {
@@ -38,6 +42,8 @@ pub fn Course.of(start: Voyage, moves: [Move]) -> Course? {
     invariant every i, step in steps { step.move == moves[i] }
     invariant every step in steps { step.is_by_the_rules() }
     invariant every i in 1..at { identical(steps[i].before, steps[i - 1].after) }
+    invariant before.crossed == start.crossed + if at == moves.size { 1 } else { 0 }
+    invariant every step in steps { step.before.crossed == start.crossed }
 
     after = before.after(move) catch _ { return none }
     steps.push(Step { before, move, after })
