@@ -29,7 +29,7 @@ Theatre █Dining  █Gallery █Ballroom█Dynamo  █Orchard █Library █Stu
  d Throw the Theatre overboard: -21t, -95♥. Cut off: Mill, Pump, Music. No
  water: Boiler, Baths. No heat: Dynamo, Kitchen, Parlour, Bedroom. No power:
  Crane, Joinery, Ballroom, Gallery, Library, Study. No food: Dining, Nursery.
- d drop  s shift  u use  z undo  c cross  Tab log  ? rules  n new  q quit
+ d drop  s shift  u use  z undo  c cross  a ask  Tab log  ? rules  n new  q quit
 ```
 
 ## Playing
@@ -41,6 +41,16 @@ Theatre █Dining  █Gallery █Ballroom█Dynamo  █Orchard █Library █Stu
 It needs a terminal of at least 80 by 24, and works with NO_COLOR. The arrows or `hjkl` choose a
 room, and the screen shows at once what dropping it would cost. The other keys are on the bottom
 line, and `?` gives the rules. The log is printed when you quit. Nothing is saved.
+
+## The navigator
+`a` asks for a course over the next peak: numbered steps in the log's words, with every knock-on
+loss. Enter there follows it. Each step is readied and previewed as usual, and a line under the
+cards names the key that makes it. Any other move, an undo or Esc ends the following. Asking costs
+nothing, but the arrival says before how many peaks you asked.
+
+The advice has the later peaks in mind, and scores about 68 on average. **It isn't always the best
+possible:** it looks at only some of the ways on, and never swings the Crane. It usually takes a few
+hundredths of a second, and up to about 0.6 s after thirty moves of your own before one peak.
 
 ## What's proved
 These are about the game's rules, for every move that returns. None is about what's drawn, and it
@@ -72,18 +82,32 @@ isn't proved that the program never panics.
 - You're never stuck: any room but the keep can be dropped, and the bare keep clears any mountain.
 - Only rooms that arrive working are scored. Each has its own comfort and its cheer, and has more
   exactly when it's beside a working room that it likes. How much more is only tested.
+- Asking the navigator changes nothing in the castle, the shifts, the uses, the log or what can be
+  undone, and leaves the cursor where it was. Within a deal, only asking changes the record of it.
+- A course's next step always starts from where you are now. Making it gives just the voyage, and
+  so the log, that the course holds for it. Until the crossing, the following then goes on with the
+  next step of the same course. That the page and the navigator's line show this is only tested.
 
 ## What's checked as it runs, or only tested
-That each mountain's limit is lower than the last is checked on every deal. These are only tested,
-mostly on random voyages beside a plain model of the rules:
+That each mountain's limit is lower than the last is checked on every deal. That each step of a
+course is allowed in its turn, and that the last crosses the next peak, is checked whenever a course
+is made, by playing it out. It's proved that no course escapes that check.
+
+These are only tested, mostly on random voyages beside a plain model of the rules:
 - How much comfort a room gains from the neighbors that it likes.
 - That a deal starts balanced, with all thirty rooms working and at least 128 comfort.
-- That a move's words have the right totals, and name each room under the right heading.
+- That a move's words have the right totals and directions, and each room under the right heading.
 - That the screen shows the right load, lean, comfort, limits, cards and marks on the tiles, and
   that each key makes the move that was previewed for it.
 - That the figures show, without color, whether you could cross after a drop or a shift.
 - That every preview is on the screen in full, and that the log then says the same.
 - That a room's description names the rooms that supply it, and ticks those that improve it.
+- That the navigator always finds a course, and the same one for the same deal and moves. Its two
+  seconds are tested on the slowest position that was found.
+- That following it on deals 1 to 20 scores at least 55 on average and never under 30, and that at
+  the last peak no three drops, with any lift or Ballast left, keep more comfort.
+- That each step is readied, that the line names a key just while that key would make the step,
+  what ends the following, and the count of the peaks at which you asked.
 - The ranks, the rules page and the falling rooms, on a few examples.
 
 The model reads the game's own tables of rooms and weather, so it doesn't check those numbers.
