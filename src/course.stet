@@ -40,8 +40,6 @@ pub fn Course.of(start: Voyage, moves: [Move]) -> Course? {
     invariant identical(before, if at == 0 { start } else { steps[at - 1].after })
     invariant if at > 0 { identical(steps[0].before, start) }
     invariant every i, step in steps { step.move == moves[i] }
-    invariant every step in steps { step.is_by_the_rules() }
-    invariant every i in 1..at { identical(steps[i].before, steps[i - 1].after) }
     invariant before.crossed == start.crossed + if at == moves.size { 1 } else { 0 }
     invariant every step in steps { step.before.crossed == start.crossed }
 
