@@ -1,9 +1,10 @@
 # Notes
 
 ## Open questions about the spec
-- **Should Enter or Space put down a room that the navigator has picked up?** They don't. The ticket
-  says that only the named key makes the move, and Enter pressed twice on the course's page would
-  otherwise make a shift unseen. They still put down a room of the player's own choosing.
+- **What should `x` do when the stopped rooms hold up working ones?** Those are cut off and fall,
+  and the ticket gives `x` no preview, but rule 4 says that every knock-on loss is seen first. So
+  just then the panel previews `x` too, and one press still makes the move. If that preview doesn't
+  fit beside the chosen room's, `x` is refused until the cursor is where it does, as on the keep.
 
 ## Rules that must always hold
 1. The weight and the balance that I'm shown are exact sums over the rooms still attached.
@@ -19,6 +20,8 @@
    takes me over the next peak.
 9. Following a course gives exactly the log that it showed.
 10. Asking never changes my castle, my shifts and uses, or what I can undo.
+11. One `z` after `x` gives back exactly the castle and the log that I had before it.
+12. `x` never spends a shift or a use.
 
 ## Other rules
 - Balance counts only at a peak. Between peaks the castle may lean as far as it likes.
@@ -53,13 +56,23 @@
 - While a drop or a shift is previewed, the other tiles are marked as they would be after it, and
   the level's ○ is on the safe stretch only if the castle would then be balanced. If the move
   would lose or regain lift, the new limit is shown too. The tons over are those before the move.
-- A preview is never left out to make space. The last log line goes first, then the room's
-  description, and then the row of keys. A refusal's words go only if the previews fill that row
-  too.
+- A preview is never left out to make space while its key would act. The last log line goes first,
+  then the room's description, and then the row of keys. A refusal's words go only if the previews
+  fill that row too.
 - The arrival retells the move that cost the most comfort, unless that's too long to fit.
 - Quitting or dealing again in the middle of a voyage asks first. Ctrl-C doesn't ask, and prints no
   log.
 - A terminal under 80 by 24 takes no moves, since it can't show their previews. `q` quits at once.
+
+### Dropping the stopped rooms
+- `x` throws every stopped room overboard as one move, and leaves the cursor where it was. With none
+  it's refused. It does nothing while any room is carried, or after arrival.
+- Its log entry lists all the stopped rooms under "Gone", and any working ones that fall with them
+  under "Cut off". A room that stops because of that stays aboard until the next `x`.
+- It's previewed only if it would cut off a working room, and only in words. The tiles and the
+  figures go on previewing the chosen room's drop.
+- A stopped room's description ends "x drops the stopped rooms." So does that of a carried room
+  that would be stopped once it's put down. The row of keys doesn't name `x`.
 
 ### The navigator
 - `a` shows a course over the next peak, in the log's words, with the load, the limit (lift
@@ -75,6 +88,9 @@
 - A crossing, any other move, an undo or Esc ends the following. An Esc that closes a page or
   answers a question doesn't, and nor does picking up a room.
 - While following, the course's page shows the steps that are left, under their first numbers.
+- A course never uses `x`.
+- Only `s` puts down a room that the navigator has picked up. Enter and Space also put down one of
+  the player's own choosing.
 - `z` and `a` work while a room is carried for the navigator, and Esc puts it back.
 - The navigator's line names a key only while that key would make the step. Otherwise it names the
   step's room, or the mountain. It's under the cards, and covers nothing but the highest roofs.
