@@ -191,7 +191,7 @@ pub fn App.is_step_ready(self) -> Bool {
   @leaving is none and match move {
     :drop(_) | :shift(_, _) => @pending() == move
     :use(room) => @carried is none and @selected() == room
-    :cross => @carried is none
+    :drop_stopped | :cross => @carried is none
   }
 }
 
@@ -223,7 +223,7 @@ fn App.ready_step(edit self) {
   match move {
     :drop(room) | :use(room) => (@carried, @cursor) = (none, @voyage.castle.tiles[room].spot)
     :shift(room, spot) => (@carried, @cursor) = (room, spot)
-    :cross => @carried = none
+    :drop_stopped | :cross => @carried = none
   }
 }
 

@@ -76,6 +76,11 @@ pub fn Castle.has(self, room: Room) -> Bool { @tiles.has(room) }
 
 pub fn Castle.works(self, room: Room) -> Bool { @working.has(room) }
 
+// The rooms that are aboard and don't work.
+pub fn Castle.stopped(self) -> List<Room> {
+  Room.all.filter(room => @has(room) and not @works(room))
+}
+
 // **No perpetual motion.** Once the last source has gone, no room that needs anything works.
 pub proof fn nothing_works_without_a_source(castle: Castle, room: Room, supply: Supply) {
   require not supplies.has_source(castle.tiles) and room.needs.has(supply)
@@ -177,6 +182,12 @@ pub fn Castle.without(self, room: Room) -> Castle {
   var tiles = copy @tiles
   tiles.swap_remove(room)
   settle(tiles)
+}
+
+// Returns the castle that's left when all the stopped rooms are dropped at once.
+pub fn Castle.without_stopped(self) -> Castle {
+  if @stopped().is_empty() { fail Refusal.none_stopped }
+  settle(only(@tiles, @working))
 }
 
 // Returns the castle that's left when this room is moved to a free square.

@@ -47,6 +47,8 @@ pub fn Model.new(placed: Tiles, ahead: [Mountain] = []) -> Model {
 
 pub fn Model.aboard(self) -> List<Room> { Room.all.filter(room => @tiles.has(room)) }
 
+pub fn Model.stopped(self) -> List<Room> { @aboard().filter(room => not @working.has(room)) }
+
 pub fn Model.room_at(self, spot: Spot) -> Room? {
   copy @aboard().first_where(room => @tiles[room].spot == spot)
 }
@@ -137,6 +139,10 @@ pub fn Model.after(self, move: Move) -> Model? {
       if room == :keep or not tiles.has(room) { return none }
       tiles.swap_remove(room)
     }
+    :drop_stopped => {
+      if @stopped().is_empty() { return none }
+      for room in @stopped() { tiles.swap_remove(room) }
+    }
     :shift(room, spot) => {
       if room == :keep or not tiles.has(room) { return none }
       if @shifts_left() == 0 or @room_at(spot) is not none { return none }
@@ -192,6 +198,7 @@ pub fn Model.some_move(self, edit rng: random.Rng) -> Move {
     4..=17 => :use(one_of(edit rng, usable))
     18..=23 =>
       @best_of(List.filled_by(12, _ => Move.shift(one_of(edit rng, aboard), any_spot(edit rng))))
+    24 => :drop_stopped
     _ if @after(:cross) is not none => :cross
     else => @best_of(List.filled_by(10, _ => Move.drop(one_of(edit rng, aboard))))
   }

@@ -9,6 +9,7 @@ import ./voyage { Entry }
 fn hints(entry: Entry) -> (Char, Text) {
   match entry.move {
     :drop(room) => ('d', "drop the {room.title}")
+    :drop_stopped => ('x', "drop the stopped rooms")
     :shift(room, _) => ('s', "shift the {room.title} {story.directions(entry.offset)}")
     :use(room) => ('u', "use the {room.title}")
     :cross => ('c', "cross {entry.mountain.name}")

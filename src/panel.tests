@@ -23,6 +23,7 @@ fn rows_to_tell(move: Move, change: Change, help_lost: [Room]) -> Size {
     mountain: Mountain { name: "Peak", limit: 50, weather: :calm },
     castle: Frozen.of(Castle.from_plan(["keep"])),
     change,
+    thrown: if move is :drop(room) { [room] } else { [] },
     help_lost,
     offset: Offset { right: 8, down: 4 },
   }

@@ -11,6 +11,7 @@ pub table Refusal | message: Str {
   used_already    | "That room has been used for this peak."
   no_uses         | "You have no uses left before this peak."
   nothing_to_do   | "The rooms next door would gain nothing from it."
+  none_stopped    | "No room has stopped."
   too_heavy       | "The castle is too heavy to clear this peak."
   lopsided        | "The castle leans too far for this weather."
   arrived         | "The voyage is over."

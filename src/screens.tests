@@ -393,6 +393,7 @@ fn Player.some_keys(self, edit rng: random.Rng) -> Text {
     1 => rng.sample("hjkldsuzc{escape}".char_list(), 4).map(key => "{key}").join("")
     else => match @model.some_move(edit rng) {
       :drop(room) => "{@walk_to(room)}d"
+      :drop_stopped => "x"
       :use(room) => "{@walk_to(room)}u"
       :shift(room, spot) =>
         "{@walk_to(room)}s{walk(@model.tiles.get(room)?.spot else @cursor, spot)}s"

@@ -45,7 +45,7 @@ test "after any moves, the model allows each step, and only the last one crosses
   }
 
   moves = way_over(voyage)
-  expect moves.find(:cross) == moves.size - 1
+  expect moves.find(:cross) == moves.size - 1 and not moves.has(:drop_stopped)
   for move in moves {
     model = model.after(move) else panic("the model refuses a step")
   }
@@ -73,7 +73,7 @@ fn expect_unbeaten_at_the_last_peak(seed: u32) {
   var model = Model(voyage.castle.tiles, [peak])
   for _ in 0..rng.below(8) {
     move = model.some_move(edit rng)
-    if move is :cross | :drop(_) { continue }
+    if move is :cross | :drop(_) | :drop_stopped { continue }
     model = model.after(move) else continue
     voyage = voyage.after(move)
   }

@@ -166,6 +166,11 @@ pub fn Sketch.after(self, move: Move, peak: Mountain) -> Sketch? {
       next.built &= ~@square(room)
       next.settle()
     }
+    :drop_stopped => {
+      if @working == @built { return none }
+      next.built = @working
+      next.settle()
+    }
     :shift(room, spot) => {
       if room == :keep or not @has(room) { return none }
       if @shifts_left == 0 or (@built & square_of(spot)) != 0 { return none }

@@ -41,6 +41,7 @@ fn headline(entry: Entry) -> Text {
 
   deed = match entry.move {
     :drop(room) => "Throw the {room.title} overboard"
+    :drop_stopped => "Throw the stopped rooms overboard"
     :shift(room, _) => "Shift the {room.title} {directions(entry.offset)}"
     :use(room) => {
       match use_of(room) {
@@ -65,7 +66,8 @@ fn headline(entry: Entry) -> Text {
 pub fn tell(entry: Entry) -> List<Sentence> {
   change = entry.change
   var told: List<Sentence> = [Sentence { text: headline(entry), tone: :plain }]
-  add(edit told, "Cut off", change.gone.filter(room => entry.move != :drop(room)), :fall)
+  if entry.move is :drop_stopped { add(edit told, "Gone", entry.thrown, :plain) }
+  add(edit told, "Cut off", entry.cut_off(), :fall)
 
   // A room that lacks two supplies is listed under the first.
   for supply in Supply.all {

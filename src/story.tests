@@ -35,6 +35,15 @@ test "a chain of stoppages names what each room lacks" {
   ]
 }
 
+test "the stopped rooms are all gone, even one that another held up, and the rest are cut off" {
+  voyage = hop(["lookout mill . . .", "bedroom parlour keep study ."]).after(:use(:lookout))
+  expect log_lines(voyage.after(:drop_stopped).after(:drop_stopped))[1..] == [
+    "  Throw the stopped rooms overboard: -17t, -4♥. Gone: Parlour, Bedroom. "
+      + "Cut off: Mill, Lookout. No power: Study. Its help is lost: Lookout.",
+    "  Throw the stopped rooms overboard: -3t. Gone: Study.",
+  ]
+}
+
 test "gains are told too" {
   voyage = hop(["mill . . . .", "stairs cellar keep study library"])
   expect log_lines(voyage.after(:shift(:mill, Spot { column: 4, row: 3 })))
@@ -77,8 +86,11 @@ test "the words name every room that a move leaves worse off" (seed: u8, moves: 
 fn knock_on_effects(move: Move, was: Model, now: Model) -> List<Text> {
   stopped = now.aboard().filter(room => was.working.has(room) and not now.working.has(room))
   running = now.working.filter(room => was.working.has(room))
+  dead_weight = if move is :drop_stopped { was.stopped() } else { [] }
+  gone = was.aboard().filter(room => not now.tiles.has(room))
   var lists: List<(Text, List<Room>)> = [
-    ("Cut off", was.aboard().filter(room => not now.tiles.has(room) and move != :drop(room))),
+    ("Gone", dead_weight),
+    ("Cut off", gone.filter(room => move != :drop(room) and not dead_weight.has(room))),
   ]
   for supply in Supply.all {
     lacking =
@@ -128,6 +140,7 @@ fn way_between(from: Spot, to: Spot) -> Text {
 fn subject(move: Move, was: Model) -> Text {
   match move {
     :drop(room) | :use(room) => Text(room.title)
+    :drop_stopped => "the stopped rooms"
     :shift(room, spot) => "{room.title} {way_between(was.tiles[room].spot, spot)}"
     :cross => copy was.ahead[0].name
   }

@@ -12,7 +12,7 @@ import ./tiles { are_neighbors }
 pub const shifts_per_peak = 1
 pub const uses_per_peak = 2
 
-pub type Move = drop(Room) | shift(Room, Spot) | use(Room) | cross
+pub type Move = drop(Room) | drop_stopped | shift(Room, Spot) | use(Room) | cross
 
 // One move in the log, with the mountain that lay ahead and the castle that the move left.
 pub data Entry {
@@ -21,12 +21,17 @@ pub data Entry {
   castle: Frozen<Castle>,  // It's shared, since each preview copies the log.
   change: Change,
 
+  // The rooms that the player threw overboard. Any others that have gone were cut off.
+  thrown: List<Room>,
+
   // The rooms that had been used to help with that mountain, and no longer do.
   help_lost: List<Room>,
 
   // How far a shift took its room.
   offset: Offset,
 }
+
+pub fn Entry.cut_off(self) -> List<Room> { @change.gone.filter(room => not @thrown.has(room)) }
 
 pub type Voyage {
   pub readonly route: Route,
@@ -168,7 +173,7 @@ pub fn Voyage.after(self, move: Move) -> Voyage {
       :cross => 1
       :shift(_, _) => @shifts_left - 1
       :use(:crane) => @shifts_left + 2
-      :use(_) | :drop(_) => @shifts_left
+      :use(_) | :drop(_) | :drop_stopped => @shifts_left
     }
   }
 
@@ -176,7 +181,7 @@ pub fn Voyage.after(self, move: Move) -> Voyage {
     match move {
       :cross => result.used.is_empty()
       :use(room) => result.used == @used + [room]
-      :shift(_, _) | :drop(_) => result.used == @used
+      :shift(_, _) | :drop(_) | :drop_stopped => result.used == @used
     }
   }
 
@@ -218,9 +223,10 @@ pub fn Voyage.after(self, move: Move) -> Voyage {
   }
 
   mountain = @ahead() else fail Refusal.arrived
-  var next = copy self, offset = Offset {}
+  var next = copy self, thrown = List<Room>(), offset = Offset {}
   match move {
-    :drop(room) => next.castle = @castle.without(room)
+    :drop(room) => (next.castle, thrown) = (@castle.without(room), [room])
+    :drop_stopped => (next.castle, thrown) = (@castle.without_stopped(), @castle.stopped())
     :shift(room, spot) => {
       if @shifts_left == 0 { fail Refusal.no_shifts }
       next.castle = @castle.shifted(room, spot)
@@ -239,7 +245,16 @@ pub fn Voyage.after(self, move: Move) -> Voyage {
 
   change = Change.between(@castle, next.castle)
   help_lost = @used.filter(room => @is_helping(room) and not next.castle.works(room))
-  next.log.push(Entry { move, mountain, castle: Frozen.of(next.castle), change, help_lost, offset })
+  next.log.push(Entry {
+    move,
+    mountain,
+    castle: Frozen.of(next.castle),
+    change,
+    thrown,
+    help_lost,
+    offset,
+  })
+
   next
 }
 

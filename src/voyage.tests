@@ -44,6 +44,14 @@ test "the score is the comfort that arrives, and then nothing more can be done" 
   ) fails :arrived
 }
 
+test "the stopped rooms go in one move, which spends nothing and needs one to have stopped" {
+  expect short_trip(30, :calm).after(:drop_stopped) fails :none_stopped
+  dark = short_trip(30, :calm).after(:drop(:mill))
+  bare = dark.after(:drop_stopped)
+  expect bare.castle.tiles.keys() == [:keep] and bare.log.size == 2
+  expect bare.shifts_left == 1 and bare.uses_left() == 2
+}
+
 test "the log has each move, its mountain and what it brought down" {
   log = short_trip(30, :calm).after(:cross).after(:drop(:mill)).log
   expect log.map(entry => entry.move) == [:cross, :drop(:mill)]
@@ -213,12 +221,14 @@ test "any voyage agrees with the model" (seed: u32) {
 
 test "those voyages make every kind of move, lose help, restart rooms and arrive" {
   set_time_limit(120s)
-  voyages = List.filled_by(8, seed => played_beside_the_model(u32(seed)))
+  voyages = List.filled_by(16, seed => played_beside_the_model(u32(seed)))
   log = voyages.flat_map(voyage => copy voyage.log)
   expect Room.all.all(
     room => log.any(entry => entry.move == :use(room)) == (use_of(room) is not none)
   )
   expect log.any(entry => entry.move is :shift(_, _) and not entry.change.gone.is_empty())
+  expect log.any(entry => entry.move is :drop_stopped and entry.cut_off().is_empty())
+  expect log.any(entry => entry.move is :drop_stopped and not entry.cut_off().is_empty())
   expect log.any(entry => not entry.change.restarted.is_empty())
   expect log.any(entry => not entry.help_lost.is_empty())
   expect voyages.any(voyage => voyage.score() is some(score) and score > 20)
