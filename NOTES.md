@@ -3,8 +3,8 @@
 ## Open questions about the spec
 - **What should `x` do when the stopped rooms hold up working ones?** Those are cut off and fall,
   and the ticket gives `x` no preview, but rule 4 says that every knock-on loss is seen first. So
-  just then the panel previews `x` too, and one press still makes the move. If that preview doesn't
-  fit beside the chosen room's, `x` is refused until the cursor is where it does, as on the keep.
+  just then `x` takes two presses, and the first previews the move. A preview that was always there
+  would keep it to one, but would often push out the room's description and the last log line.
 
 ## Rules that must always hold
 1. The weight and the balance that I'm shown are exact sums over the rooms still attached.
@@ -56,9 +56,9 @@
 - While a drop or a shift is previewed, the other tiles are marked as they would be after it, and
   the level's ○ is on the safe stretch only if the castle would then be balanced. If the move
   would lose or regain lift, the new limit is shown too. The tons over are those before the move.
-- A preview is never left out to make space while its key would act. The last log line goes first,
-  then the room's description, and then the row of keys. A refusal's words go only if the previews
-  fill that row too.
+- A preview is never left out to make space. The last log line goes first, then the room's
+  description, and then the row of keys. A refusal's words go only if the previews fill that row
+  too.
 - The arrival retells the move that cost the most comfort, unless that's too long to fit.
 - Quitting or dealing again in the middle of a voyage asks first. Ctrl-C doesn't ask, and prints no
   log.
@@ -69,8 +69,9 @@
   it's refused. It does nothing while any room is carried, or after arrival.
 - Its log entry lists all the stopped rooms under "Gone", and any working ones that fall with them
   under "Cut off". A room that stops because of that stays aboard until the next `x`.
-- It's previewed only if it would cut off a working room, and only in words. The tiles and the
-  figures go on previewing the chosen room's drop.
+- If it would cut off a working room, the first `x` only previews it, on the tiles, in the figures
+  and in words. A second `x` makes the move. Any other key just closes the preview, and doesn't end
+  the following of a course.
 - A stopped room's description ends "x drops the stopped rooms." So does that of a carried room
   that would be stopped once it's put down. The row of keys doesn't name `x`.
 

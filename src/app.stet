@@ -26,6 +26,9 @@ pub type App {
   // What the player has asked for, and has to say yes to since it would abandon the voyage.
   pub leaving: Leaving? = none,
 
+  // Whether dropping the stopped rooms is being previewed, since it would cut off working ones.
+  pub readonly is_warned: Bool = false,
+
   // Why the last key did nothing, if it was refused.
   pub readonly notice: Text = "",
 
@@ -86,6 +89,12 @@ pub fn App.preview(self) -> Voyage? {
 // The voyage as it would be after using the chosen room, if that can be done.
 pub fn App.use_preview(self) -> Voyage? {
   @voyage.after(:use(try @selected())) catch _ { none }
+}
+
+// The voyage as it would be after dropping the stopped rooms, while the player is warned of that.
+pub fn App.warning(self) -> Voyage? {
+  if not @is_warned { return none }
+  @voyage.after(:drop_stopped) catch _ { none }
 }
 
 pub fn App.move_cursor(edit self, right: i8, down: i8) {
@@ -151,6 +160,17 @@ pub fn App.use(edit self) {
   @play(:use(room))
 }
 
+// A stopped room gives nothing, so this has a knock-on loss only if it cuts off a working one. That
+// has to be seen first, and so takes a second call.
+pub fn App.drop_stopped(edit self) {
+  next = @voyage.after(:drop_stopped) catch refusal { return @refuse(refusal.message) }
+  if @is_warned or next.log[@voyage.log.size].cut_off().is_empty() { return @play(:drop_stopped) }
+  @is_warned = true
+  @notice = ""
+}
+
+pub fn App.dismiss_warning(edit self) { @is_warned = false }
+
 pub fn App.cross(edit self) {
   claim @voyage.crossed == old @voyage.crossed + if (old @voyage).may_cross() { 1 } else { 0 }
 
@@ -188,7 +208,7 @@ pub fn App.carries_for_navigator(self) -> Bool {
 // Whether the step's ordinary key would make it now.
 pub fn App.is_step_ready(self) -> Bool {
   move = @step() else return false
-  @leaving is none and match move {
+  @leaving is none and not @is_warned and match move {
     :drop(_) | :shift(_, _) => @pending() == move
     :use(room) => @carried is none and @selected() == room
     :drop_stopped | :cross => @carried is none
@@ -259,6 +279,7 @@ fn App.play(edit self, move: Move) {
 
   @earlier.push(replace(edit @voyage, next))
   if move is :cross { @earlier.clear() }
+  @is_warned = false
   @carried = none
   @notice = ""
   @course = if @is_following and @course is some(course) { course.after(move) } else { none }

@@ -44,6 +44,18 @@ test "the printed log ends with how often the navigator was asked, if at all" {
   expect Stdout.out.ends_with("You arrive with 2 comfort. It's a roof, at least.\n{record}")
 }
 
+test "the printed log has one entry for the stopped rooms" {
+  run_as_written()
+  Env.arguments = ["2"]
+  Stdin.after(1s, "lljdxclllucqy")
+  expect main() == 0
+  expect Stdout.out.ends_with(
+    "  Throw the stopped rooms overboard: -20t. Gone: Crane, Theatre, Gallery.\n"
+      + "  Trim the Ballast: 15 more lean either way for this peak.\n"
+      + "Over Mild Tor: 142t and 112♥ aboard.\n"
+  )
+}
+
 test "a deal's number is checked" {
   run_as_written()
   Env.arguments = [each("-1", "4294967296", "ballroom")]

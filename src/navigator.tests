@@ -188,7 +188,7 @@ test "an undo or Esc ends the following, even while a room is carried for it" {
 test "a page, a question or a key that isn't the step's leaves the step ready" {
   var game = ready_for(each("d", "s", "u", "c"))
   screen = copy game.screen
-  for keys in ["\t\x1b", "?\r", "a\x1b", "a\r\r", "q\x1b", "nn", " ", "x"] {
+  for keys in ["\t\x1b", "?\r", "a\x1b", "a\r\r", "q\x1b", "nn", " ", "w"] {
     game.press(keys)
     expect game.screen == screen
   }
@@ -234,7 +234,7 @@ fn Game.move_by(self, key: Str) -> Move? {
   trial.app.voyage.log.get(@app.voyage.log.size)?.move
 }
 
-const stray_keys: List<Char> = "hjklhjklddssuuzcaa\r\r\x1b\t ".char_list()
+const stray_keys: List<Char> = "hjklhjklddxssuuzcaa\r\r\x1b\t ".char_list()
 
 test "whatever is typed, the line lasts as long as the following, and its key is true" (seed: u32) {
   set_time_limit(120s)
@@ -248,7 +248,8 @@ test "whatever is typed, the line lasts as long as the following, and its key is
     log = game.app.voyage.log
     if log.get(before.voyage.log.size) is some(entry) and to_follow.first() == entry.move {
       to_follow.remove(0)
-    } else if log.size != before.voyage.log.size or key == escape and before.page is :castle {
+    } else if log.size != before.voyage.log.size
+        or key == escape and before.page is :castle and not before.is_warned {
       to_follow.clear()
     } else if is_on_course and key == "\r" and to_follow.is_empty() {
       to_follow = (before.course else panic("it's on the page")).steps.map(step => step.move)
@@ -277,6 +278,40 @@ test "another move ends the following" {
   logged = game.app.voyage.log.size
   game.press("d")
   expect game.app.voyage.log.size == logged + 1 and game.line() is none
+}
+
+test "x ends the following, and the next course starts from what it left" {
+  var game = Game(2, "jjjda\r")
+  expect game.line() is not none
+  cursor = game.app.cursor
+  game.press("x")
+  expect game.line() is none and game.app.cursor == cursor
+  expect not game.app.voyage.castle.has(:parlour) and game.app.voyage.castle.weight() == 157
+  game.follow_course()
+  expect story.log_lines(game.app.voyage).last() is some(line) and line.starts_with("Over Mild Tor")
+}
+
+test "a refused x doesn't end the following" {
+  game = Game(1, "a\rx")
+  expect game.screen.contains("No room has stopped.")
+  expect game.line() == "Navigator, step 1 of 8: press d."
+}
+
+test "the warning of x names no step's key, and closing it keeps the following" {
+  var game = Game(1, "lda\r")
+  while game.app.carried is not none { game.take_step() }
+  screen = copy game.screen
+  game.press("x")
+  expect game.app.is_warned and game.line() is not none and game.named_key() is none
+  game.press(escape)
+  expect game.screen == screen
+}
+
+test "x does nothing while a room is carried for the navigator" {
+  var game = ready_for("s")
+  screen = copy game.screen
+  game.press("x")
+  expect game.screen == screen
 }
 
 test "the arrival counts each peak once, right after the verdict" {

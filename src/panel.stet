@@ -100,6 +100,13 @@ fn ending(voyage: Voyage, score: Int, peaks_asked: Size) -> List<Paragraph> {
 fn paragraphs(app: App) -> List<Paragraph> {
   if app.voyage.score() is some(score) { return ending(app.voyage, score, app.asked.size) }
 
+  if app.warning() is some(after) {
+    return [
+      Paragraph { kind: :notice, runs: [run(cuts_off_more, palette.bad)] },
+      Paragraph { kind: :preview, runs: offer("x", after.log[app.voyage.log.size]) },
+    ]
+  }
+
   var out = List<Paragraph>()
   next = app.preview()
   if app.carried is some(room) {
@@ -138,6 +145,7 @@ fn paragraphs(app: App) -> List<Paragraph> {
   out
 }
 
+const cuts_off_more = "The stopped rooms hold up working ones. Press x again to lose those too."
 const welcome = "Choose a room with the arrow keys, or press ? for the rules."
 
 fn fitted(take all: List<Wrapped>) -> List<Wrapped> {

@@ -23,7 +23,9 @@ fn rows_to_tell(move: Move, change: Change, help_lost: [Room]) -> Size {
     mountain: Mountain { name: "Peak", limit: 50, weather: :calm },
     castle: Frozen.of(Castle.from_plan(["keep"])),
     change,
-    thrown: if move is :drop(room) { [room] } else { [] },
+    thrown: change.gone.filter(
+      room => move == :drop(room) or move is :drop_stopped and not room.needs.is_empty()
+    ),
     help_lost,
     offset: Offset { right: 8, down: 4 },
   }
@@ -34,7 +36,7 @@ fn rows_to_tell(move: Move, change: Change, help_lost: [Room]) -> Size {
 fn ruin(move: Move, edit rng: random.Rng) -> Change {
   var change = Change { ..no_change, weight_lost: 100, comfort_lost: 100 }
   for room in Room.all.filter(room => room != :keep) {
-    match rng.below(if move is :drop(_) { 3 } else { 5 }) {
+    match rng.below(if move is :drop(_) | :drop_stopped { 3 } else { 5 }) {
       _ if move == :drop(room) or room.needs.is_empty() => change.gone.push(room)
       0 => change.gone.push(room)
       1 => change.stopped.push(room)
@@ -63,6 +65,12 @@ test "the longest preview of a drop or a shift fits by itself" (seed: u32, room:
   for move in [Move.drop(room), :shift(room, Spot { column: 0, row: 0 })] {
     expect rows_to_tell(move, ruin(move, edit rng), [:lookout, :ballast]) <= height
   }
+}
+
+test "the longest preview of x fits by itself" (seed: u32) {
+  var rng = random.new(seed)
+  change = ruin(:drop_stopped, edit rng)
+  expect rows_to_tell(:drop_stopped, change, [:lookout, :ballast]) <= crowded_height
 }
 
 // What's kept of paragraphs that take these many rows.

@@ -13,15 +13,32 @@ import ./view
 import ./voyage { Move }
 
 // What the player takes the game to be, from the keys that they've pressed.
-type Player { model: Model, cursor: Spot, carried: Room? = none, earlier: List<Model> = [] }
+type Player {
+  model: Model,
+  cursor: Spot,
+  carried: Room? = none,
+  earlier: List<Model> = [],
+  is_warned: Bool = false,
+}
 
 fn Player.chosen(self) -> Room? { @model.room_at(@cursor) }
 
+// Whether x would cost anything but the stopped rooms themselves.
+fn Player.would_lose_by_x(self) -> Bool {
+  next = @model.after(:drop_stopped) else return false
+  next.working != @model.working or next.comfort() != @model.comfort()
+}
+
 // The move that a key asks for.
 fn Player.move_for(self, key: Char) -> Move? {
+  if @is_warned {
+    return if key == 'x' { :drop_stopped } else { none }
+  }
+
   match (key, @carried) {
     ('s', some(room)) => :shift(room, @cursor)
     ('d', none) => :drop(try @chosen())
+    ('x', none) if not @would_lose_by_x() => :drop_stopped
     ('u', none) => :use(try @chosen())
     ('c', none) => :cross
     else => none
@@ -30,8 +47,10 @@ fn Player.move_for(self, key: Char) -> Move? {
 
 fn Player.after_key(self, key: Char) -> Model? { @model.after(try @move_for(key)) }
 
-// The game after the drop or the shift that the tiles and the figures should be previewing.
-fn Player.previewed(self) -> Model { @after_key('d') else @after_key('s') else copy @model }
+// The game after the move that the tiles and the figures should be previewing.
+fn Player.previewed(self) -> Model {
+  @after_key(if @is_warned { 'x' } else { 'd' }) else @after_key('s') else copy @model
+}
 
 const escape = '\x1b'
 
@@ -40,10 +59,13 @@ fn Player.press(edit self, key: Char) {
     if key == 'c' { @earlier.clear() } else { @earlier.push(@model) }
     @model = next
     @carried = none
+    @is_warned = false
     return
   }
 
   match (key, @carried) {
+    _ if @is_warned => @is_warned = false
+    ('x', none) => @is_warned = @would_lose_by_x()
     ('h', _) => @cursor.column = max(@cursor.column - 1, 0)
     ('l', _) => @cursor.column = min(@cursor.column + 1, 8)
     ('k', _) => @cursor.row = max(@cursor.row - 1, 0)
@@ -126,7 +148,7 @@ fn expect_tiles(screen: Screen, player: Player, next: Model) {
 
       expected = if now.room_at(spot) is not none and room == player.carried {
         "moving"
-      } else if spot == player.cursor and now.room_at(spot) is not none {
+      } else if spot == player.cursor and now.room_at(spot) is not none and not player.is_warned {
         marks(now, room)
       } else {
         previewed_marks(now, next, room)
@@ -246,12 +268,16 @@ fn expect_previews(screen: Screen, player: Player, app: App) {
     }
   }
 
+  // x is previewed only once it has been pressed, and would have a knock-on loss.
+  expect screen.frame.text().contains(" x Throw") == player.is_warned
+  if player.is_warned { expect screen.has("x {words_for(app, :drop_stopped)}") }
   if screen.has("c cross") {
     expect screen.has("c cross now!") == (player.after_key('c') is not none)
   }
 }
 
-// Whichever key would change the lean, the screen says to what, and whether that's too far.
+// Whichever of d, s and u would change the lean, the screen says to what, and whether that's too
+// far.
 fn expect_no_surprise_lean(screen: Screen, player: Player) {
   words = screen.frame.text().replace("\n", " ").words().list().join(" ") + " "
   for key in "dsu".chars {
@@ -307,7 +333,7 @@ fn expect_screen(screen: Screen, player: Player, app: App) {
     expect screen.has("You arrive with {player.model.comfort()} comfort.")
   } else {
     expect_figures(screen, player.model, next)
-    expect_description(screen, player, app)
+    if not player.is_warned { expect_description(screen, player, app) }
   }
 }
 
@@ -344,7 +370,10 @@ fn Sitting.type_keys(edit self, keys: Str) {
     if key is not 'h' | 'j' | 'k' | 'l' { @look() }
     if @player.move_for(key) is some(move) and @player.after_key(key) is not none {
       @previews.push(words_for(@app, move))
-    } else if key == 'z' and @player.carried is none and not @player.earlier.is_empty() {
+    } else if key == 'z'
+        and @player.carried is none
+        and not @player.is_warned
+        and not @player.earlier.is_empty() {
       _ = @previews.pop()
     }
 
@@ -370,7 +399,7 @@ fn Sitting.expect_log(edit self) {
   expect story.log_lines(@app.voyage).first_items(@previews.size).map(line => Text(line.trim()))
     == @previews
   @session.resize((80, 6 * @previews.size + 24))
-  @session.send_keys("\t")
+  @session.send_keys(if @player.is_warned { " \t" } else { "\t" })
   page = squeezed(@render().text()).replace("▲", "")
   expect page.contains(squeezed(@previews.join("")))
 }
@@ -390,10 +419,10 @@ fn Player.some_keys(self, edit rng: random.Rng) -> Text {
   if @carried is not none { return "{escape}" }
   match rng.below(10) {
     0 => "z".repeat(rng.between(1, 3))
-    1 => rng.sample("hjkldsuzc{escape}".char_list(), 4).map(key => "{key}").join("")
+    1 => rng.sample("hjkldxsuzc{escape}".char_list(), 4).map(key => "{key}").join("")
     else => match @model.some_move(edit rng) {
       :drop(room) => "{@walk_to(room)}d"
-      :drop_stopped => "x"
+      :drop_stopped => "x".repeat(rng.between(1, 2))
       :use(room) => "{@walk_to(room)}u"
       :shift(room, spot) =>
         "{@walk_to(room)}s{walk(@model.tiles.get(room)?.spot else @cursor, spot)}s"
@@ -419,6 +448,13 @@ test "the screens that once went wrong, and the most crowded ones, show what the
   (deal, keys) = each((80, "u"), (363, "kkujjhhcu"), (1, "hhhkkkdlljjdllllllkud"))
   var sitting = Sitting(u32(deal))
   sitting.type_keys(keys)
+  sitting.expect_log()
+}
+
+test "the screens around an x that cuts rooms off show what the model has" {
+  (deal, keys) = each((1, "ldhhhh"), (1, "khujldhh"), (39, "hhhhhd"))
+  var sitting = Sitting(u32(deal))
+  sitting.type_keys("{keys}xdxzxxzxxxxx")
   sitting.expect_log()
 }
 

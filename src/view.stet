@@ -32,6 +32,7 @@ pub fn show(edit app: App) {
       // A key with a modifier only answers no, and goes on, so that Ctrl-C and Ctrl-Z still work.
       if mods is not :plain {
         app.leaving = none
+        app.dismiss_warning()
         return false
       }
 
@@ -80,6 +81,9 @@ fn press(edit app: App, key: Key) {
     return
   }
 
+  // The warning covers the other keys' previews.
+  if app.is_warned and key is not :char('x') { return app.dismiss_warning() }
+
   match key {
     :left | :char('h') => app.move_cursor(-1, 0)
     :right | :char('l') => app.move_cursor(1, 0)
@@ -107,6 +111,7 @@ fn press(edit app: App, key: Key) {
 fn press_to_choose(edit app: App, key: Key) {
   match key {
     :char('d') => app.confirm()
+    :char('x') => app.drop_stopped()
     :char('s') => app.pick_up()
     :char('u') => app.use()
     :char('z') => app.undo()
@@ -148,7 +153,7 @@ fn draw(edit frame: Frame, app: App) {
   balloon_top = grid.top + board.rows * tile_height
   panel_top = balloon_top + outline.size
 
-  next = app.preview() else copy app.voyage
+  next = app.warning() else app.preview() else copy app.voyage
   cards.draw_cards(edit frame, left + 2, top, picture_rows, app.voyage)
   castle_art.draw_castle(edit frame, grid, app, next)
   balloon.draw_balloon(edit frame, left, balloon_top, outline, app.voyage, next)
@@ -182,6 +187,10 @@ fn draw_keys(edit frame: Frame, left: Int, row: Int, app: App) {
 fn keys(app: App) -> List<(Text, Text)> {
   if app.leaving is not none {
     return [("y", "yes, abandon this voyage"), ("any other key", "sail on")]
+  }
+
+  if app.is_warned {
+    return [("x", "throw them overboard"), ("any other key", "keep them")]
   }
 
   if app.voyage.has_arrived() { return [("Tab", "log"), ("n", "new deal"), ("q", "quit")] }

@@ -189,6 +189,108 @@ test "z takes back a drop, a shift or a use, but not a crossing" {
     and highlighted_after("dcz")[0] == "Tea Cosy"
 }
 
+// The game after these keys.
+fn app_after(keys: Str, deal: u32) -> App {
+  var app = App.new(deal), session = ui.Session.new((80, 24))
+  session.send_keys(keys, uses_alt: false)
+  _ = render(edit session, edit app)
+  app
+}
+
+fn totals(app: App) -> (Int, Int, Int) {
+  (app.voyage.castle.weight(), app.voyage.castle.comfort(), app.voyage.castle.lean())
+}
+
+const throw_stopped = "Throw the stopped rooms overboard:"
+
+test "x drops every stopped room in one move, and z takes it back" {
+  expect words_after("hjjdx", deal: 2)
+    .contains("Log: {throw_stopped} -16t. Gone: Joinery, Library, Study. d drop")
+  (before, after) = (app_after("hjjd", 2), app_after("hjjdx", 2))
+  expect totals(after) == (144, 115, 53) and after.cursor == before.cursor
+  expect (after.voyage.shifts_left, after.voyage.uses_left()) == (1, 2)
+
+  undone = app_after("hjjdxz", 2)
+  expect undone.voyage == before.voyage and totals(undone) == (160, 115, 10)
+  expect undone.voyage.castle.stopped() == [:joinery, :library, :study]
+  expect undone.voyage.log.map(entry => entry.move) == [:drop(:mill)]
+}
+
+test "the stopped rooms are seen to fall" {
+  // They drift outwards, which takes a first letter off the screen's edge.
+  for name in ["oinery", "ibrary", "tudy"] {
+    rows = [0, 4, 14].map(beats => {
+      frame_after("hjjdx", beats: beats, deal: 2)
+        .text()
+        .lines()
+        .first_items(17)
+        .find_where(line => line.contains(name))
+    })
+
+    expect rows[0] is some(row) and rows[1..] == [some(row + 2), none]
+  }
+}
+
+test "x is refused if no room has stopped" {
+  expect words_after("hhhhdx", deal: 3)
+    .contains("Log: {throw_stopped} -18t. Gone: Dynamo, Crane, Joinery, Parlour.")
+  expect totals(app_after("hhhhdx", 3)) == (143, 124, 81)
+  expect words_after("hhhhdxx", deal: 3).contains("No room has stopped.")
+  expect app_after("hhhhdxx", 3).voyage == app_after("hhhhdx", 3).voyage
+}
+
+test "x leaves the rooms that a previewed drop would stop" {
+  expect words_after("hhhx").contains("No room has stopped.")
+  expect words_after("hhhx").contains("Load 166t")
+    and words_after("hhhxz").contains("nothing to undo")
+}
+
+test "x leaves a room that a shift has started again" {
+  keys = "hjjdhjskksx"
+  expect words_after(keys, deal: 2).contains("Log: {throw_stopped} -13t. Gone: Joinery, Library.")
+  expect totals(app_after(keys, 2)) == (147, 118, 41)
+  expect words_after(keys, deal: 2).contains("0 shifts, 2 uses left")
+}
+
+test "x can unbalance the castle" {
+  expect words_after("lljdxc", deal: 2).contains("leans too far")
+  (weight, _, lean) = totals(app_after("lljdx", 2))
+  expect (weight, lean) == (142, -21)
+}
+
+test "x does nothing while a room is carried, or after arrival" {
+  expect frame_after("jjjdksx", deal: 2).text() == frame_after("jjjdks", deal: 2).text()
+  expect words_after("jjjdksx\x1b", deal: 2).contains("Load 161t")
+  expect words_after("jjjdksx\x1bx", deal: 2).contains("Log: {throw_stopped} -4t. Gone: Parlour.")
+
+  // The second arrives with the Aviary stopped.
+  keys = each("{bare_keep}ccccccc", "ldjhdllkdjldhskhsccccccc")
+  expect screen_after(keys).contains("You arrive") and screen_after("{keys}x") == screen_after(keys)
+}
+
+test "an x that would cut off working rooms is previewed first, and the log repeats that" {
+  losses = "{throw_stopped} -97t, -78♥. "
+    + "Gone: Crane, Joinery, Ballroom, Gallery, Library, Study. "
+    + "Cut off: Cistern, Mill, Larder, Pump, Ballast, Stairs, Theatre, Music, Dining, Parlour. "
+    + "No water: Boiler, Garden, Kitchen, Tearoom, Baths, Orchard. No heat: Bedroom. "
+    + "No food: Nursery, Aviary."
+
+  warned = words_after("ldx")
+  expect warned.contains("Press x again to lose those too. x {losses}")
+  expect warned.contains("Load 162t → 65t") and warned.ends_with("any other key keep them")
+  expect app_after("ldx", 1).voyage == app_after("ld", 1).voyage
+  expect words_after("ldxx").contains("Log: {losses}")
+  expect screen_after("ldxxz") == screen_after("ld")
+}
+
+test "any key but x only closes its warning" (key: Key, mods: tui.Mods) {
+  if key is :char('x') and mods is :plain { return }
+  var app = app_after("ldhx", 1), session = ui.Session.new((80, 24))
+  while app.fall is not none { app.keep_falling() }
+  session.send_event(:key(key, mods))
+  expect render(edit session, edit app).text() == screen_after("ldh")
+}
+
 // Drops the three rooms that touch the keep, and so everything else.
 const bare_keep = "jdkldjld"
 
@@ -261,6 +363,10 @@ test "no key makes a move while the previews are covered, or a question is open"
   session.send_keys("dl{cover}{each("d", "s", "u", "z", "c")}", uses_alt: false)
   _ = render(edit session, edit app)
   expect app.voyage.log.size == 1 and app.carried is none
+}
+
+test "x makes no move from a page or a question" {
+  expect app_after("hjjd{each("\t", "?", "a", "n", "q")}x", 2).voyage.log.size == 1
 }
 
 test "q quits at once on a terminal that's too small, even in the middle of a voyage" {
