@@ -78,7 +78,8 @@ const rules: List<(Text, Text)> = [
   (
     "Drop",
     "d throws a room overboard, with anything that's then cut off from the keep. Moving the "
-      + "cursor shows what each drop would cost.",
+      + "cursor shows what each drop would cost. x throws all the stopped rooms overboard, and "
+      + "asks first if others would fall.",
   ),
   ("Shift", "s moves one room to a free square before each peak."),
   (
@@ -91,8 +92,8 @@ const rules: List<(Text, Text)> = [
   ("Undo", "z takes moves back, until c takes you over the peak."),
   (
     "Ask",
-    "a asks the navigator for a course over the next peak, and Enter there readies each step in "
-      + "turn. It costs nothing, but the arrival counts it.",
+    "a asks the navigator for a course over the next peak, and Enter there readies each step. "
+      + "It costs nothing, but the arrival counts it.",
   ),
 ]
 

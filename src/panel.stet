@@ -74,6 +74,10 @@ fn describe(castle: Castle, room: Room) -> List<Run> {
   }
 
   if room == :keep { runs.push(run("Anything cut off from it falls.")) }
+  if not castle.works(room) {
+    runs += [run("x", palette.key), run(" drops the stopped rooms.")]
+  }
+
   runs
 }
 

@@ -307,6 +307,7 @@ fn description(model: Model, room: Room) -> Text {
   })
 
   if not liked.is_empty() { words += " +2♥ beside: {liked.join(", ")}." }
+  if not model.working.has(room) { words += " x drops the stopped rooms." }
   words
 }
 

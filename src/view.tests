@@ -99,7 +99,11 @@ test "a shift is previewed as it's carried, and made with s, Enter or Space" {
   losses = "Shift the Pump 1 right: -10t, -95♥. Cut off: Mill, Music. No water: Boiler, Baths."
   expect words_after(carry_pump).contains("s {losses}")
   expect screen_after(carry_pump).contains("1 shift, 2 uses left")
-  done = words_after(carry_pump + each("s", "\r", " "))
+
+  // The Pump has then stopped, and its description leaves no space for so long a log line.
+  put_down = carry_pump + each("s", "\r", " ")
+  expect words_after(put_down).contains("3 steps. x drops the stopped rooms. d Throw the Pump")
+  done = words_after("{put_down}k")
   expect done.contains("Log: {losses}") and done.contains("0 shifts, 2 uses left")
 }
 
@@ -256,6 +260,12 @@ test "x can unbalance the castle" {
   expect words_after("lljdxc", deal: 2).contains("leans too far")
   (weight, _, lean) = totals(app_after("lljdx", 2))
   expect (weight, lean) == (142, -21)
+}
+
+test "a stopped room's description and the rules name x" {
+  expect words_after("jjjdk", deal: 2).contains("x drops the stopped rooms. d Throw the Parlour")
+  expect not words_after("jjjdkk", deal: 2).contains("x drops")
+  expect words_after("?").contains("x throws all the stopped rooms overboard")
 }
 
 test "x does nothing while a room is carried, or after arrival" {
