@@ -163,8 +163,46 @@ pub fn App.use(edit self) {
 // A stopped room gives nothing, so this has a knock-on loss only if it cuts off a working one. That
 // has to be seen first, and so takes a second call.
 pub fn App.drop_stopped(edit self) {
+  // **It never spends a shift or a use,** and leaves the cursor where it was.
+  claim @voyage.shifts_left == old @voyage.shifts_left and @voyage.used == old @voyage.used
+  claim @cursor == old @cursor
+
+  // **No working room is lost without a warning,** and then the move is the one that was previewed.
+  claim old @is_warned or every room: Room {
+    if (old @voyage).castle.works(room) { @voyage.castle.has(room) }
+  }
+
+  claim if (old self).warning() is some(previewed) { identical(@voyage, previewed) }
+
+  // If the rules allow the move, it's made at once unless it would cut off a working room.
+  claim if (old @voyage).after(:drop_stopped) returns next {
+    if every room: Room {
+      not (old @voyage).castle.works(room) or next.castle.has(room)
+    } {
+      identical(@voyage, next)
+    } else {
+      old @is_warned or @is_warned and identical(@voyage, old @voyage)
+    }
+  }
+
   next = @voyage.after(:drop_stopped) catch refusal { return @refuse(refusal.message) }
-  if @is_warned or next.log[@voyage.log.size].cut_off().is_empty() { return @play(:drop_stopped) }
+  entry = next.log[@voyage.log.size]
+  prove every room: Room {
+    entry.thrown.has(room) == (@voyage.castle.has(room) and not @voyage.castle.works(room))
+  }
+
+  prove every room: Room {
+    entry.change.gone.has(room) == (@voyage.castle.has(room) and not next.castle.has(room))
+  }
+
+  prove every room: Room { @voyage.castle.has(room) or not @voyage.castle.works(room) }
+  cut_off = entry.cut_off()
+  prove every room: Room {
+    cut_off.has(room) == (@voyage.castle.works(room) and not next.castle.has(room))
+  }
+
+  prove cut_off.is_empty() or cut_off.has(cut_off[0])
+  if @is_warned or cut_off.is_empty() { return @play(:drop_stopped) }
   @is_warned = true
   @notice = ""
 }
@@ -258,6 +296,11 @@ const no_room = "There's no room there."
 fn App.refuse(edit self, why: Str) { @notice = why }
 
 fn App.play(edit self, move: Move) {
+  claim if (old @voyage).after(move) returns next { identical(@voyage, next) }
+
+  // Only readying a course's next step moves the cursor.
+  claim (old self).step() == move or @cursor == old @cursor
+
   // **A step gives just the voyage that the course showed,** and so its log too.
   claim if old @course is some(course) and course.next_step().move == move {
     identical(@voyage, course.next_step().after)

@@ -78,6 +78,8 @@ pub fn Castle.works(self, room: Room) -> Bool { @working.has(room) }
 
 // The rooms that are aboard and don't work.
 pub fn Castle.stopped(self) -> List<Room> {
+  claim every room: Room { result.has(room) == (@has(room) and not @works(room)) }
+
   Room.all.filter(room => @has(room) and not @works(room))
 }
 
@@ -184,8 +186,23 @@ pub fn Castle.without(self, room: Room) -> Castle {
   settle(tiles)
 }
 
+// Every stopped room has gone. The others stay as they were, and one falls only if it touches
+// nothing that's left.
+pub spec fn is_left_without_stopped(before: Castle, rest: Castle) -> Bool {
+  every room: Room {
+    if rest.has(room) {
+      before.works(room) and rest.tiles.get(room) == before.tiles.get(room)
+    } else if before.works(room) {
+      rest.is_clear_of(before.tiles[room].spot)
+    }
+  }
+}
+
 // Returns the castle that's left when all the stopped rooms are dropped at once.
 pub fn Castle.without_stopped(self) -> Castle {
+  claim succeeds == any room: Room { @has(room) and not @works(room) }
+  claim if succeeds { is_left_without_stopped(self, result) }
+
   if @stopped().is_empty() { fail Refusal.none_stopped }
   settle(only(@tiles, @working))
 }

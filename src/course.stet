@@ -22,18 +22,20 @@ pub type Course {
   claim every i in 1..@steps.size { identical(@steps[i].before, @steps[i - 1].after) }
   // **The last step crosses the peak,** and no other does.
   claim every i, step in @steps { (step.move is :cross) == (i == @steps.size - 1) }
+  claim every step in @steps { step.move is not :drop_stopped }
   // **A course never strands you.** From any step of it, it ends just one peak further on.
   claim every step in @steps {
     @steps[@steps.size - 1].after.crossed == step.before.crossed + 1
   }
 
-// Returns none unless the rules allow the moves, and just the last of them is a crossing.
+// Returns none unless the rules allow the moves, and just the last of them is a crossing. A course
+// never drops the stopped rooms in one move.
 pub fn Course.of(start: Voyage, moves: [Move]) -> Course? {
   claim if result is some(course) {
     course.done == 0 and identical(course.steps[0].before, start)
   }
 
-  if moves.find(:cross) != moves.size - 1 { return none }
+  if moves.find(:cross) != moves.size - 1 or moves.has(:drop_stopped) { return none }
   var steps = List<Step>(), before = copy start
   for at, move in moves {
     invariant steps.size == at

@@ -14,6 +14,13 @@ test "a course has to be allowed, and to end at its first crossing" {
   expect Course.of(voyage, [:drop(:ballroom), :cross, :drop(:larder)]) is none
 }
 
+test "a course never drops the stopped rooms in one move" {
+  moves: [Move] = [:drop(:dynamo), :drop_stopped, :cross]
+  voyage = Voyage.deal(1)
+  expect voyage.after(moves[0]).after(moves[1]).allows(moves[2])
+    and Course.of(voyage, moves) is none
+}
+
 test "a course goes on only after its own next step" {
   course = Course.of(Voyage.deal(1), [:drop(:ballroom), :cross]) else panic("that's allowed")
   expect course.after(:drop(:larder)) is none

@@ -31,7 +31,13 @@ pub data Entry {
   offset: Offset,
 }
 
-pub fn Entry.cut_off(self) -> List<Room> { @change.gone.filter(room => not @thrown.has(room)) }
+pub fn Entry.cut_off(self) -> List<Room> {
+  claim every room: Room {
+    result.has(room) == (@change.gone.has(room) and not @thrown.has(room))
+  }
+
+  @change.gone.filter(room => not @thrown.has(room))
+}
 
 pub type Voyage {
   pub readonly route: Route,
@@ -155,6 +161,11 @@ pub fn Voyage.after(self, move: Move) -> Voyage {
     succeeds == (not @has_arrived() and @castle.has(room) and room != :keep)
   }
 
+  // The stopped rooms can be dropped together whenever there are any.
+  claim if move is :drop_stopped {
+    succeeds == (not @has_arrived() and not @castle.stopped().is_empty())
+  }
+
   // **A shift or a use is never refused without cause, or allowed without one to spend.**
   claim if move is :shift(room, _) and (room == :keep or not @castle.has(room)) { fails }
   claim if move is :shift(room, spot) and @castle.without(room) returns rest {
@@ -186,6 +197,11 @@ pub fn Voyage.after(self, move: Move) -> Voyage {
   }
 
   claim if succeeds and move is :drop(room) { identical(result.castle, @castle.without(room)) }
+  claim if succeeds and move is :drop_stopped {
+    identical(result.castle, @castle.without_stopped())
+      and result.log[@log.size].thrown == @castle.stopped()
+  }
+
   claim if succeeds and move is :shift(room, spot) {
     identical(result.castle, @castle.shifted(room, spot))
   }
