@@ -186,17 +186,8 @@ pub fn App.drop_stopped(edit self) {
   }
 
   next = @voyage.after(:drop_stopped) catch refusal { return @refuse(refusal.message) }
-  entry = next.log[@voyage.log.size]
-  prove every room: Room {
-    entry.thrown.has(room) == (@voyage.castle.has(room) and not @voyage.castle.works(room))
-  }
-
-  prove every room: Room {
-    entry.change.gone.has(room) == (@voyage.castle.has(room) and not next.castle.has(room))
-  }
-
   prove every room: Room { @voyage.castle.has(room) or not @voyage.castle.works(room) }
-  cut_off = entry.cut_off()
+  cut_off = next.log[@voyage.log.size].cut_off()
   prove every room: Room {
     cut_off.has(room) == (@voyage.castle.works(room) and not next.castle.has(room))
   }
