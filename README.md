@@ -42,6 +42,10 @@ It needs a terminal of at least 80 by 24, and works with NO_COLOR. The arrows or
 room, and the screen shows at once what dropping it would cost. The other keys are on the bottom
 line, and `?` gives the rules. The log is printed when you quit. Nothing is saved.
 
+`x` throws every stopped room overboard in one move, wherever the cursor is, and spends no shift or
+use. If they hold up working rooms, the first `x` previews what would be lost, and a second makes
+the move.
+
 ## The navigator
 `a` asks for a course over the next peak: numbered steps in the log's words, with every knock-on
 loss. Enter there follows it. Each step is readied and previewed as usual, and a line under the
@@ -79,6 +83,12 @@ isn't proved that the program never panics.
   out to make space. That the previews are drawn, and fit, is only tested.
 - Undo gives back exactly the voyage before the last move, and can go on back to the last peak but
   never over it.
+- The stopped rooms can be dropped together whenever there are any, until you arrive. All of them
+  go, and every other room stays where it was, unless it touches nothing that's left.
+- That move spends no shift or use, leaves the cursor where it was, and is one move to undo.
+- It's made at once if every working room would stay aboard. Otherwise it's made only after a
+  warning, and gives just the voyage that the warning holds. That the warning is drawn is only
+  tested.
 - You're never stuck: any room but the keep can be dropped, and the bare keep clears any mountain.
 - Only rooms that arrive working are scored. Each has its own comfort and its cheer, and has more
   exactly when it's beside a working room that it likes. How much more is only tested.
@@ -90,8 +100,8 @@ isn't proved that the program never panics.
 
 ## What's checked as it runs, or only tested
 That each mountain's limit is lower than the last is checked on every deal. That each step of a
-course is allowed in its turn, and that the last crosses the next peak, is checked whenever a course
-is made, by playing it out. It's proved that no course escapes that check.
+course is allowed in its turn, that none is `x`, and that the last crosses the next peak, is checked
+whenever a course is made, by playing it out. It's proved that no course escapes that check.
 
 These are only tested, mostly on random voyages beside a plain model of the rules:
 - How much comfort a room gains from the neighbors that it likes.
@@ -100,6 +110,7 @@ These are only tested, mostly on random voyages beside a plain model of the rule
 - That the screen shows the right load, lean, comfort, limits, cards and marks on the tiles, and
   that each key makes the move that was previewed for it.
 - That the figures show, without color, whether you could cross after a drop or a shift.
+- That `x` does nothing while a room is carried, and that any other key only closes its warning.
 - That every preview is on the screen in full, and that the log then says the same.
 - That a room's description names the rooms that supply it, and ticks those that improve it.
 - That the navigator always finds a course, and the same one for the same deal and moves. Its two
