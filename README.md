@@ -57,8 +57,8 @@ possible:** it looks at only some of the ways on, and never swings the Crane. It
 hundredths of a second, and up to about 0.6 s after thirty moves of your own before one peak.
 
 ## What's proved
-These are about the game's rules, for every move that returns. None is about what's drawn, and it
-isn't proved that the program never panics.
+The proofs are about the game's rules. Which key does what, the words, and all that's drawn,
+including the previews, are only tested. It isn't proved that the program never crashes or hangs.
 - Weight and lean are exact sums over the rooms aboard, and each of those is joined to the keep.
 - A drop or a shift leaves every other room where it was, unless it touches nothing that's left.
 - A room works exactly when each of its supplies traces back to a source, and each giver on the way
@@ -70,33 +70,33 @@ isn't proved that the program never panics.
   stay up without it, and nowhere else.
 - While you have a use, any working room that has one can be used, once before each peak, unless
   it acts on its neighbors and would change none of them. No other use is accepted.
-- A use makes no room fall, move, stop, gain weight or lose comfort. It changes only the weight or
-  the cheer of the rooms next door, by the amounts in NOTES.md. It can unbalance the castle, and
-  that its preview says so is only tested.
+- A use makes no room fall, move, stop, gain weight or lose comfort. The only rooms that it changes
+  are next door, and get lighter or more comfortable by the amounts in NOTES.md. Making them lighter
+  can unbalance the castle.
 - The castle crosses exactly when it's within the card's weight and lean, plus the help of each
-  used room that's still working. One that has stopped gives none, whatever the other does.
+  used room that's still working.
 - The record of a move lists every room that it makes fall, stop or lose comfort, and every room
-  whose help with the peak it loses, with the true totals. Putting that in words is only tested.
+  whose help with the peak it loses, with the true totals.
 - A drop or a use that the rules allow is made, on the room under the cursor. A shift, if one is
   made, is of the carried room to the cursor.
-- A drop, a shift or a use gives just the voyage that was previewed, and a preview is never left
-  out to make space. That the previews are drawn, and fit, is only tested.
-- Undo gives back exactly the voyage before the last move, and can go on back to the last peak but
-  never over it.
+- A drop, a shift or a use does exactly what was worked out for its preview.
+- Undo gives back exactly the castle, shifts, uses and log that you had before the last move. It can
+  go on back to the last peak, but never over it.
 - The stopped rooms can be dropped together whenever there are any, until you arrive. All of them
   go, and every other room stays where it was, unless it touches nothing that's left.
 - That move spends no shift or use, leaves the cursor where it was, and is one move to undo.
-- It's made at once if every working room would stay aboard. Otherwise it's made only after a
-  warning, and gives just the voyage that the warning holds. That the warning is drawn is only
-  tested.
+- It's made at once if every working room would stay aboard, and otherwise never without a warning
+  first. That the warning previews the move, and that you can then go ahead, is only tested.
 - You're never stuck: any room but the keep can be dropped, and the bare keep clears any mountain.
-- Only rooms that arrive working are scored. Each has its own comfort and its cheer, and has more
-  exactly when it's beside a working room that it likes. How much more is only tested.
+- Only rooms that arrive working are scored. Each has its own comfort, plus what balls, plays and
+  feasts have added. It has more exactly when it's beside a working room that it likes. How much
+  more is only tested.
 - Asking the navigator changes nothing in the castle, the shifts, the uses, the log or what can be
-  undone, and leaves the cursor where it was. Within a deal, only asking changes the record of it.
-- A course's next step always starts from where you are now. Making it gives just the voyage, and
-  so the log, that the course holds for it. Until the crossing, the following then goes on with the
-  next step of the same course. That the page and the navigator's line show this is only tested.
+  undone, and leaves the cursor where it was.
+- Within a deal, only asking changes the count of the peaks at which you asked. Undo doesn't.
+- A course's next step always starts from where you are now, and making it gives exactly the castle
+  and the log that the course foretold. That you're then led on through the rest of the course is
+  only tested.
 
 ## What's checked as it runs, or only tested
 That each mountain's limit is lower than the last is checked on every deal. That each step of a
