@@ -63,8 +63,8 @@ them, and README.md now calls each of these jobs only tested.
    - Deal 3627, with no move of the player's own: it reaches the sixth peak with 101♥, throws away all
      but the keep, and arrives with 6. Dropping the Hearth there and then following it arrives with 74.
    - It's rare. The 7,500 deals average 68.5, with 12 under 30 and three under 10 (3627, 6338, 8782).
-2. **A course can have a pointless step.** In deal 1's course above, step 5 alone leaves the same bare
-   keep. Others shift a room for its comfort, and then drop it before the same peak.
+2. **A course can have pointless steps.** Deal 1's course above leaves the same bare keep without its
+   first two. Another shifted the Dining for 2♥, and then dropped it before the same peak.
 3. **Alt with a letter makes a move from behind a page,** since it's read as Esc and then the letter.
    Deal 1, `d`, Tab, Alt-C, crosses Molehill from the log, and `z` is refused. Deal 1, `shhk`, Alt-D,
    drops the Ballroom while its shift is being previewed.
