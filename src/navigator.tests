@@ -140,6 +140,13 @@ test "following the named keys logs each course word for word, and arrives" {
   expect game.screen.contains("You asked the navigator before 7 of 7 peaks.")
 }
 
+test "a heavy castle that has lost half its comfort isn't cut down to the keep" {
+  var game = Game(1, "lllld")
+  expect (game.app.voyage.castle.weight(), game.app.voyage.castle.comfort()) == (138, 60)
+  for _ in 0..7 { game.follow_course() }
+  expect game.app.voyage.score() is some(score) and score >= 30
+}
+
 test "at Mt Dread the course keeps as much as three drops and the Boiler would" {
   var game = Game(18, "hhdllkdlkuc hhhkdllljujjuc hdlkkujjuc hhhhhhkkkdlljjjdllllllkdhhkujjuc")
   game.press("dhhhkdlllkuc hhhhjdlkkkdllllljjdhhuhhhhuc")

@@ -19,6 +19,11 @@ test "following it on deals 1 to 20 scores at least 55 on average, and never und
   expect scores.sum() >= 55 * 20 and scores.all(score => score >= 30)
 }
 
+test "following it scores at least 30 where the late peaks are hard to balance for" {
+  set_time_limit(120s)
+  expect score_by_following(Voyage.deal(u32(each(395, 1491, 3627, 6338, 8782)))) >= 30
+}
+
 fn trip(plan: [Str], limits: [Limit]) -> Voyage {
   cards = limits.map(limit => Mountain { name: "Peak", limit, weather: :calm })
   Voyage(Route.of(cards) else panic("the limits rise"), Castle.from_plan(plan))
