@@ -81,7 +81,9 @@
   a room of their own choosing.
 - The same deal and moves always get the same course, within two seconds. So after a course's first
   steps the advice is the rest of it, whether they were followed or made by hand.
-- Following it all the way on deals 1 to 20 scores at least 55 on average, and never under 30.
+- Following it all the way scores at least 30 on each of deals 0 to 8999, and at least 68 on average.
+  On deals 1 to 20 it averages at least 55, and scores at least 30 after any one first drop of the
+  player's own that leaves at least 60 comfort.
 - At the last peak it keeps at least as much comfort as any way over by up to three drops and any
   uses left of the Boiler, Dynamo, Lookout and Ballast. That goes for the rest of a course too.
 - Enter on the course's page readies its first step, and each step readies the next. The keys that

@@ -24,6 +24,15 @@ test "following it scores at least 30 where the late peaks are hard to balance f
   expect score_by_following(Voyage.deal(u32(each(395, 1491, 3627, 6338, 8782)))) >= 30
 }
 
+test "it scores at least 30 on deals 1 to 20 after the dearest drop that leaves 60 comfort" {
+  set_time_limit(120s)
+  dealt = Voyage.deal(u32(each(1..=20)))
+  dropped = Room.all.filter_map(room => dealt.after(:drop(room)) catch _ { none })
+  good = dropped.filter(voyage => voyage.castle.comfort() >= 60)
+  poorest = good.min_by(voyage => voyage.castle.comfort()) else panic("some drops are cheap")
+  expect score_by_following(poorest) >= 30
+}
+
 fn trip(plan: [Str], limits: [Limit]) -> Voyage {
   cards = limits.map(limit => Mountain { name: "Peak", limit, weather: :calm })
   Voyage(Route.of(cards) else panic("the limits rise"), Castle.from_plan(plan))
