@@ -52,9 +52,16 @@ loss. Enter there follows it. Each step is readied and previewed as usual, and a
 cards names the key that makes it. Any other move, an undo or Esc ends the following. Asking costs
 nothing, but the arrival says before how many peaks you asked.
 
-The advice has the later peaks in mind, and scores about 68 on average. **It isn't always the best
+The advice has the later peaks in mind, and scores about 72 on average. **It isn't always the best
 possible:** it looks at only some of the ways on, and never swings the Crane. It usually takes a few
 hundredths of a second, and up to about 0.6 s after thirty moves of your own before one peak.
+
+Following it all the way scores at least 30 on each of deals 0 to 8999, and on deals 1 to 20 after
+any one first drop of your own that leaves at least 60♥. **That floor is checked no further:** on
+other deals, or after other moves, it can score less. The check tries every one of those voyages and
+takes about five minutes, so it isn't among the everyday tests:
+
+    stet build slow/scores.stet -o tmp/scores && tmp/scores
 
 ## What's proved
 The proofs are about the game's rules. Which key does what, the words, and all that's drawn,
@@ -115,8 +122,10 @@ These are only tested, mostly on random voyages beside a plain model of the rule
 - That a room's description names the rooms that supply it, and ticks those that improve it.
 - That the navigator always finds a course, and the same one for the same deal and moves. Its two
   seconds are tested on the slowest position that was found.
-- That following it on deals 1 to 20 scores at least 55 on average and never under 30, and that at
-  the last peak no three drops, with any lift or Ballast left, keep more comfort.
+- The navigator's scores: its floor of 30 and an average of at least 68 by the slow check above, and
+  a few dozen of those voyages in the everyday tests.
+- That at the last peak no three drops, with any lift or Ballast left, keep more comfort than its
+  course.
 - That each step is readied, that the line names a key just while that key would make the step,
   what ends the following, and the count of the peaks at which you asked.
 - The ranks, the rules page and the falling rooms, on a few examples.

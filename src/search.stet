@@ -5,8 +5,9 @@ import ./rooms { Room }
 import ./sketch { Sketch, helpers }
 import ./voyage { Move, Voyage }
 
-// How many plans of a kind are kept. More give slightly better advice, and take longer.
-const beam_width = 6
+// How many plans of a kind are kept, shared out among the peaks ahead. More give better advice, and
+// take longer. The last peaks get the most, since a small castle has few ways to stay balanced.
+const plans_to_keep = 42
 
 // What counts against a plan, in hundredths of a comfort. These were tuned on deals 1 to 300.
 const cost_per_ton = 60
@@ -14,14 +15,17 @@ const cost_per_ton_over = 100
 const cost_per_lean_over = 30
 const cost_per_move = 5
 
+// A ton never costs more than this percentage of the comfort of the castle's average ton.
+const most_percent_per_ton = 80
+
 // Some moves, and what they leave.
 data Plan { moves: List<Move>, sketch: Sketch }
 
 // The best few plans that have been offered, with the best first.
-type Shortlist { plans: List<Plan> = [], ratings: List<Int> = [] }
+type Shortlist { width: Size, plans: List<Plan> = [], ratings: List<Int> = [] }
 
 fn Shortlist.wants(self, rating: Int) -> Bool {
-  @ratings.size < beam_width or rating > @ratings[beam_width - 1]
+  @ratings.size < @width or rating > @ratings[@width - 1]
 }
 
 fn Shortlist.offer(edit self, rating: Int, take plan: Plan) {
@@ -35,8 +39,8 @@ fn Shortlist.offer(edit self, rating: Int, take plan: Plan) {
   place = @ratings.count(other => other >= rating)
   @plans.insert(place, plan)
   @ratings.insert(place, rating)
-  @plans.truncate(beam_width)
-  @ratings.truncate(beam_width)
+  @plans.truncate(@width)
+  @ratings.truncate(@width)
 }
 
 fn totals(sketch: Sketch) -> (Int, Int, Int) { (sketch.weight, sketch.lean, sketch.comfort) }
@@ -86,10 +90,19 @@ fn moves_to_try(sketch: Sketch, peak: Mountain) -> List<Move> {
   moves
 }
 
-// Weight counts against a castle only while there's a later peak to shed it for.
-fn worth(sketch: Sketch, move_count: Int, is_last: Bool) -> Int {
-  burden = if is_last { 0 } else { cost_per_ton * sketch.weight }
-  100 * sketch.comfort - burden - cost_per_move * move_count
+// A guess at what it will cost to shed the tons that the later peaks won't allow.
+fn burden(sketch: Sketch, later: [Mountain]) -> Int {
+  // It's never all of the comfort, or a heavy castle would seem better thrown away.
+  claim if sketch.comfort > 0 { result < 100 * sketch.comfort }
+
+  last = later.last() else return 0
+  if sketch.weight <= last.limit { return 0 }
+  per_ton = min(cost_per_ton, most_percent_per_ton * sketch.comfort / sketch.weight)
+  per_ton * (sketch.weight - last.limit)
+}
+
+fn worth(sketch: Sketch, move_count: Int, later: [Mountain]) -> Int {
+  100 * sketch.comfort - burden(sketch, later) - cost_per_move * move_count
 }
 
 // A guess at what's still to be paid before the castle can cross.
@@ -100,11 +113,11 @@ fn cost_to_cross(sketch: Sketch, peak: Mountain, is_last: Bool) -> Int {
 
 // Returns the best few ways to carry these plans over the peak. There's always one, since rooms are
 // dropped until the castle can cross, and the bare keep can.
-fn over_peak(take plans: List<Plan>, peak: Mountain, is_last: Bool) -> List<Plan> {
-  var crossed = Shortlist {}
+fn over_peak(take plans: List<Plan>, peak: Mountain, later: [Mountain], width: Size) -> List<Plan> {
+  var crossed = Shortlist { width }
   for plan in plans {
     over = plan.then_cross(peak) else continue
-    crossed.offer(worth(plan.sketch, plan.moves.size, is_last), over)
+    crossed.offer(worth(plan.sketch, plan.moves.size, later), over)
   }
 
   while not plans.is_empty() {
@@ -114,13 +127,14 @@ fn over_peak(take plans: List<Plan>, peak: Mountain, is_last: Bool) -> List<Plan
     for plan in plans {
       for move in moves_to_try(plan.sketch, peak) {
         sketch = plan.sketch.after(move, peak) else continue
-        rating = worth(sketch, plan.moves.size + 1, is_last)
+        rating = worth(sketch, plan.moves.size + 1, later)
         if not crossed.wants(rating) { continue }
 
         next = Plan { moves: plan.moves + [move], sketch }
         if next.then_cross(peak) is some(over) { crossed.offer(rating, over) }
-        promise = rating - cost_to_cross(sketch, peak, is_last)
-        edit rivals = kinds.get_or_insert((sketch.shifts_left, sketch.uses_left), Shortlist {})
+        promise = rating - cost_to_cross(sketch, peak, later.is_empty())
+        edit rivals =
+          kinds.get_or_insert((sketch.shifts_left, sketch.uses_left), Shortlist { width })
         if rivals.wants(promise) { rivals.offer(promise, next) }
       }
     }
@@ -174,7 +188,8 @@ pub fn way_over(voyage: Voyage) -> List<Move> {
   ahead = voyage.route.mountains[voyage.crossed..]
   start = Plan { moves: [], sketch: Sketch.of(voyage) }
   var plans: List<Plan> = [start]
-  for i, peak in ahead { plans = over_peak(plans, peak, i == ahead.size - 1) }
+  width = plans_to_keep / ahead.size
+  for i, peak in ahead { plans = over_peak(plans, peak, ahead[i + 1..], width) }
   if ahead is [last] { return with_best_ending(plans[0], start, last).moves }
 
   moves = plans[0].moves
