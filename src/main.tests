@@ -56,6 +56,33 @@ test "the printed log has one entry for the stopped rooms" {
   )
 }
 
+const escape = "\x1b"
+
+// What a terminal sends for Alt with the letter.
+fn alt(letter: Char) -> Text { "{escape}{letter}" }
+
+// All that the program writes if these are typed a second apart, and it's then made to quit.
+fn output_of(deal: u32, bursts: [Text]) -> List<u8> {
+  Env.arguments = ["{deal}"]
+  Stdin.scheduled = []
+  Stdout.out = []
+  for i, keys in bursts + [escape, escape, "qy"] { Stdin.after(1s * (i + 1), keys) }
+  expect main() == 0
+  Stdout.out
+}
+
+test "Alt-C on the log page doesn't cross" {
+  run_as_written()
+  expect output_of(1, ["d\t", alt('c')])
+    .ends_with("deal 1\n  Throw the Ballroom overboard: -18t, -17♥.\n")
+}
+
+test "Alt-D leaves a room carried" {
+  run_as_written()
+  expect output_of(1, ["shhk", alt('d'), "s"])
+    .ends_with("deal 1\n  Shift the Ballroom 2 left and 1 up: -2♥. Less comfort: Ballroom.\n")
+}
+
 test "a deal's number is checked" {
   run_as_written()
   Env.arguments = [each("-1", "4294967296", "ballroom")]
