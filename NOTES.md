@@ -22,6 +22,7 @@
 10. Asking never changes my castle, my shifts and uses, or what I can undo.
 11. One `z` after `x` gives back exactly the castle and the log that I had before it.
 12. `x` never spends a shift or a use.
+13. Alt with a letter never changes my castle or my log.
 
 ## Other rules
 - Balance counts only at a peak. Between peaks the castle may lean as far as it likes.
@@ -62,6 +63,8 @@
 - The arrival retells the move that cost the most comfort, unless that's too long to fit.
 - Quitting or dealing again in the middle of a voyage asks first. Ctrl-C doesn't ask, and prints no
   log.
+- Alt with a letter, or with any other key, makes no move, closes no page, puts no room back and
+  ends no following. It only answers no to an open question, or closes the warning of `x`.
 - A terminal under 80 by 24 takes no moves, since it can't show their previews. `q` quits at once.
 
 ### Dropping the stopped rooms

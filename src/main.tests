@@ -83,6 +83,36 @@ test "Alt-D leaves a room carried" {
     .ends_with("deal 1\n  Shift the Ballroom 2 left and 1 up: -2♥. Less comfort: Ballroom.\n")
 }
 
+const letters = "abcdefghijklmnopqrstuvwxyzABCDEFGHIJKLMNOPQRSTUVWXYZé"
+
+test "whatever is on the screen, Alt with any letter does just what an unused key does" {
+  run_as_written()
+  set_time_limit(120s)
+
+  // A question or a warning is opened again before each letter.
+  (start, reopen) = each(
+    ("dl", ""),
+    ("dl\t", ""),
+    ("dl?", ""),
+    ("dla", ""),
+    ("dla\r", ""),
+    ("ushhk", ""),
+    ("ldhjdlldccccccc", ""),
+    ("dl", "q"),
+    ("dl", "n"),
+    ("ldh", "x"),
+  )
+
+  with_alt = letters.char_list().flat_map(letter => [Text(reopen), alt(letter)])
+  with_unused = letters.char_list().flat_map(_ => [Text(reopen), "w"])
+  expect output_of(1, [Text(start)] + with_alt) == output_of(1, [Text(start)] + with_unused)
+}
+
+test "Esc by itself still closes a page, and the letter after a pause still acts" {
+  run_as_written()
+  expect output_of(1, ["d\t", escape, "c"]).ends_with("Over Molehill: 148t and 111♥ aboard.\n")
+}
+
 test "a deal's number is checked" {
   run_as_written()
   Env.arguments = [each("-1", "4294967296", "ballroom")]
