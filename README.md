@@ -46,6 +46,11 @@ line, and `?` gives the rules. The log is printed when you quit. Nothing is save
 use. If they hold up working rooms, the first `x` previews what would be lost, and a second makes
 the move.
 
+Alt with a letter only answers no to a question, or closes the warning of `x`. A terminal sends it
+as Esc and then the letter, so a letter that arrives within 50 ms of Esc is taken for Alt, and
+neither key acts. That can also happen to keys typed while the navigator is thinking, and it goes
+for any key but a second Esc.
+
 ## The navigator
 `a` asks for a course over the next peak: numbered steps in the log's words, with every knock-on
 loss. Enter there follows it. Each step is readied and previewed as usual, and a line under the

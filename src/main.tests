@@ -10,6 +10,21 @@ with Env = FakeEnv.new(),
   Stdout, Console = FakeStdout.new(),
   Terminal = FakeTerminal.new()
 
+const escape = "\x1b"
+
+// What a terminal sends for Alt with the letter.
+fn alt(letter: Char) -> Text { "{escape}{letter}" }
+
+// All that the program writes if these are typed a second apart, and it's then made to quit.
+fn output_of(deal: u32, bursts: [Text]) -> List<u8> {
+  Env.arguments = ["{deal}"]
+  Stdin.scheduled = []
+  Stdout.out = []
+  for i, keys in bursts + [escape, escape, "qy"] { Stdin.after(1s * (i + 1), keys) }
+  expect main() == 0
+  Stdout.out
+}
+
 test "q quits, and the terminal is put back" {
   // If the q were lost, the program would rightly keep running.
   run_as_written()
@@ -34,12 +49,12 @@ test "q asks before it abandons a voyage, and then prints the log" {
 test "the printed log ends with how often the navigator was asked, if at all" {
   run_as_written()
   (keys, record) = each(
-    ("a\x1ba\x1bca\x1bcccccc", "You asked the navigator before 2 of 7 peaks.\n"),
+    ("a{escape} a{escape} ca{escape} cccccc", "You asked the navigator before 2 of 7 peaks.\n"),
     ("ccccccc", ""),
   )
 
   Env.arguments = ["1"]
-  Stdin.after(1s, "ldhjdlld{keys}q")
+  for i, burst in "ldhjdlld{keys}q".words().list() { Stdin.after(1s * (i + 1), burst) }
   expect main() == 0
   expect Stdout.out.ends_with("You arrive with 2 comfort. It's a roof, at least.\n{record}")
 }
@@ -54,21 +69,6 @@ test "the printed log has one entry for the stopped rooms" {
       + "  Trim the Ballast: 15 more lean either way for this peak.\n"
       + "Over Mild Tor: 142t and 112♥ aboard.\n"
   )
-}
-
-const escape = "\x1b"
-
-// What a terminal sends for Alt with the letter.
-fn alt(letter: Char) -> Text { "{escape}{letter}" }
-
-// All that the program writes if these are typed a second apart, and it's then made to quit.
-fn output_of(deal: u32, bursts: [Text]) -> List<u8> {
-  Env.arguments = ["{deal}"]
-  Stdin.scheduled = []
-  Stdout.out = []
-  for i, keys in bursts + [escape, escape, "qy"] { Stdin.after(1s * (i + 1), keys) }
-  expect main() == 0
-  Stdout.out
 }
 
 test "Alt-C on the log page doesn't cross" {

@@ -1,6 +1,6 @@
 // What the screen shows, and what each key does.
 import extra/term_ui as ui
-import extra/tui { Frame, Key }
+import extra/tui { Frame, Key, Mods }
 import ./app { App, Leaving, random_seed }
 import ./balloon
 import ./board
@@ -28,17 +28,7 @@ pub fn show(edit app: App) {
 
     ui.intercept_keys(event => {
       :key(key, mods) = event else return false
-
-      // A key with a modifier only answers no, and goes on, so that Ctrl-C and Ctrl-Z still work.
-      if mods is not :plain {
-        app.leaving = none
-        app.dismiss_warning()
-        return false
-      }
-
-      if app.page is not :castle { return press_on_page(edit app, key) }
-      press(edit app, key)
-      true
+      take_key(edit app, key, mods)
     })
 
     if app.fall is not none and ui.every("fall", 45ms) { app.keep_falling() }
@@ -49,6 +39,28 @@ pub fn show(edit app: App) {
       :course => pages.show_course(app.course else panic("its page opens with a course"))
     }
   })
+}
+
+// Returns false to pass the key on.
+fn take_key(edit app: App, key: Key, mods: Mods) -> Bool {
+  // **A key with Alt never changes the castle or the log.**
+  claim if mods.has_alt { identical(app.voyage, old app.voyage) }
+  claim if mods.has_alt {
+    app.page == old app.page
+      and app.carried == old app.carried
+      and app.is_following == old app.is_following
+  }
+
+  // A key with a modifier only answers no, and goes on, so that Ctrl-C and Ctrl-Z still work.
+  if mods is not :plain {
+    app.leaving = none
+    app.dismiss_warning()
+    return false
+  }
+
+  if app.page is not :castle { return press_on_page(edit app, key) }
+  press(edit app, key)
+  true
 }
 
 // Returns false to leave the key to the page's list.

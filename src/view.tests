@@ -353,6 +353,20 @@ test "any key but y closes the question, and only Ctrl-C does more" (key: Key, m
   expect session.has_quit() == (key is :char('c') and mods is :ctrl)
 }
 
+test "Alt with a letter leaves a page open, and a room carried" {
+  (keys, letter, rest, load) = each(
+    ("d\t", 'c', "\x1b", "Load 148t"),
+    ("d\t", 'c', "\x1bz", "Load 166t"),
+    ("shhk", 'd', "s", "Load 166t"),
+  )
+
+  var app = app_after(keys, 1), session = ui.Session.new((80, 24))
+  session.send_keys("\x1b{letter}")
+  expect render(edit session, edit app).text() == screen_after(keys)
+  session.send_keys(rest, uses_alt: false)
+  expect render(edit session, edit app).text().contains(load) and app.voyage.crossed == 0
+}
+
 test "the whole game fits on any terminal that's large enough" {
   text = frame_after("", (each(80, 133), each(24..45))).text()
   expect text.contains("Sky Spike") and text.contains("Larder") and text.contains("q quit")
