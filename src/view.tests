@@ -310,6 +310,17 @@ test "the score is shown on arrival" {
   expect words.contains("Your dearest sacrifice was for Molehill. Throw the Aviary overboard")
 }
 
+// In deal 22, this leaves a castle that suits both of the first two peaks.
+const suit_two_peaks = "hhkkd lljju ksllljjjs hhhu d hhkd jd lllkd "
+
+fn last_logged(keys: Str, deal: u32) -> Text? {
+  copy story.log_lines(app_after(keys, deal).voyage).last()
+}
+
+test "a doubled c crosses only one peak" {
+  expect last_logged("{suit_two_peaks}cc", 22) == "Over Molehill: 129t and 127♥ aboard."
+}
+
 test "Tab shows the log, and no move can be made from there" {
   log = words_after("dc\t")
   expect log.contains("Throw the Ballroom overboard: -18t, -17♥.")
