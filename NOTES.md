@@ -23,6 +23,7 @@
 11. One `z` after `x` gives back exactly the castle and the log that I had before it.
 12. `x` never spends a shift or a use.
 13. Alt with a letter never changes my castle or my log.
+14. Pressing only `c`, however often, takes me over one peak at most, unless only the keep is left.
 
 ## Other rules
 - Balance counts only at a peak. Between peaks the castle may lean as far as it likes.

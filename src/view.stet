@@ -41,6 +41,10 @@ pub fn show(edit app: App) {
   })
 }
 
+spec fn is_just_over_a_peak(app: App) -> Bool {
+  app.voyage.log.last()?.move == :cross and not app.is_following
+}
+
 // Returns false to pass the key on.
 fn take_key(edit app: App, key: Key, mods: Mods) -> Bool {
   // **A key with Alt never changes the castle or the log.**
@@ -49,6 +53,18 @@ fn take_key(edit app: App, key: Key, mods: Mods) -> Bool {
     app.page == old app.page
       and app.carried == old app.carried
       and app.is_following == old app.is_following
+  }
+
+  // **Pressing only c crosses one peak at most,** unless only the keep is left. A c that changes
+  // the voyage leaves it just over a peak, and from there no c changes it again.
+  claim if key is :char('c') and not identical(app.voyage, old app.voyage) {
+    app.voyage.crossed == old app.voyage.crossed + 1 and is_just_over_a_peak(app)
+  }
+
+  claim if key is :char('c')
+      and is_just_over_a_peak(old app)
+      and old app.voyage.castle.tiles.size > 1 {
+    identical(app.voyage, old app.voyage) and is_just_over_a_peak(app)
   }
 
   // A key with a modifier only answers no, and goes on, so that Ctrl-C and Ctrl-Z still work.
