@@ -64,6 +64,9 @@
 - The arrival retells the move that cost the most comfort, unless that's too long to fit.
 - Quitting or dealing again in the middle of a voyage asks first. Ctrl-C doesn't ask, and prints no
   log.
+- If no move stands since the last crossing, a `c` that would cross asks first. `y` crosses, and any
+  other key, `c` included, only closes the question. There's no question for the bare keep, or when
+  crossing is the next step of the course that's being followed.
 - Alt with a letter, or with any other key, makes no move, closes no page, puts no room back and
   ends no following. It only answers no to an open question, or closes the warning of `x`.
 - A terminal under 80 by 24 takes no moves, since it can't show their previews. `q` quits at once.

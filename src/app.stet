@@ -7,7 +7,7 @@ import ./voyage { Move, Voyage }
 
 pub type Page = castle | log | rules | course
 
-pub type Leaving = quit | new_deal
+pub type Question = quit | new_deal | cross
 
 // The rooms that the last move lost, where they stood, and for how many beats they've been falling.
 pub data Fall { rooms: List<(Room, Spot)>, beats: Size = 0 }
@@ -23,8 +23,8 @@ pub type App {
   // The room that's being shifted. It stays where it is until it's put down.
   pub readonly carried: Room? = none,
 
-  // What the player has asked for, and has to say yes to since it would abandon the voyage.
-  pub leaving: Leaving? = none,
+  // What the player has asked for, and has to say yes to since it can't be undone.
+  pub question: Question? = none,
 
   // Whether dropping the stopped rooms is being previewed, since it would cut off working ones.
   pub readonly is_warned: Bool = false,
@@ -206,6 +206,15 @@ pub fn App.cross(edit self) {
   @play(:cross)
 }
 
+// A crossing straight after another may be a doubled key, and would waste a shift and two uses.
+pub fn App.cross_or_ask(edit self) {
+  is_hasty =
+    @voyage.log.last()?.move == :cross and @voyage.castle.tiles.size > 1 and @step() != :cross
+  if not is_hasty or not @voyage.allows(:cross) { return @cross() }
+  @question = :cross
+  @notice = ""
+}
+
 pub fn App.undo(edit self) {
   claim @voyage.crossed == old @voyage.crossed
 
@@ -237,7 +246,7 @@ pub fn App.carries_for_navigator(self) -> Bool {
 // Whether the step's ordinary key would make it now.
 pub fn App.is_step_ready(self) -> Bool {
   move = @step() else return false
-  @leaving is none and not @is_warned and match move {
+  @question is none and not @is_warned and match move {
     :drop(_) | :shift(_, _) => @pending() == move
     :use(room) => @carried is none and @selected() == room
     :drop_stopped | :cross => @carried is none

@@ -100,6 +100,7 @@ test "whatever is on the screen, Alt with any letter does just what an unused ke
     ("ldhjdlldccccccc", ""),
     ("dl", "q"),
     ("dl", "n"),
+    ("ldjhdllkdjldhskhsc", "c"),
     ("ldh", "x"),
   )
 

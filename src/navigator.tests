@@ -256,7 +256,10 @@ test "whatever is typed, the line lasts as long as the following, and its key is
     if log.get(before.voyage.log.size) is some(entry) and to_follow.first() == entry.move {
       to_follow.remove(0)
     } else if log.size != before.voyage.log.size
-        or key == escape and before.page is :castle and not before.is_warned {
+        or key == escape
+          and before.page is :castle
+          and not before.is_warned
+          and before.question is none {
       to_follow.clear()
     } else if is_on_course and key == "\r" and to_follow.is_empty() {
       to_follow = (before.course else panic("it's on the page")).steps.map(step => step.move)
@@ -319,6 +322,15 @@ test "x does nothing while a room is carried for the navigator" {
   screen = copy game.screen
   game.press("x")
   expect game.screen == screen
+}
+
+test "c asks nothing if it's the next step of a course that's being followed" {
+  // This leaves the keep and the Aviary, which has stopped.
+  keys = "ldjhdllkdjldhskhsca"
+  expect Game(1, keys).steps() == ["1. Over Tea Cosy: 12t and 2♥ aboard."]
+  expect Game(1, "{keys}\rc").app.voyage.crossed == 2
+  expect Game(1, "{keys}\rcc").screen.contains("cross with no move")
+  expect Game(1, "{keys}{escape}c").screen.contains("cross with no move")
 }
 
 test "the arrival counts each peak once, right after the verdict" {

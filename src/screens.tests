@@ -19,6 +19,7 @@ type Player {
   carried: Room? = none,
   earlier: List<Model> = [],
   is_warned: Bool = false,
+  is_asked_to_cross: Bool = false,
 }
 
 fn Player.chosen(self) -> Room? { @model.room_at(@cursor) }
@@ -29,10 +30,19 @@ fn Player.would_lose_by_x(self) -> Bool {
   next.working != @model.working or next.comfort() != @model.comfort()
 }
 
+// Whether c would take more than the keep over a peak, with no move since the last.
+fn Player.would_cross_in_haste(self) -> Bool {
+  @model.since_peak.is_empty() and @model.aboard() != [:keep] and @model.after(:cross) is not none
+}
+
 // The move that a key asks for.
 fn Player.move_for(self, key: Char) -> Move? {
   if @is_warned {
     return if key == 'x' { :drop_stopped } else { none }
+  }
+
+  if @is_asked_to_cross {
+    return if key == 'y' { :cross } else { none }
   }
 
   match (key, @carried) {
@@ -40,7 +50,7 @@ fn Player.move_for(self, key: Char) -> Move? {
     ('d', none) => :drop(try @chosen())
     ('x', none) if not @would_lose_by_x() => :drop_stopped
     ('u', none) => :use(try @chosen())
-    ('c', none) => :cross
+    ('c', none) if not @would_cross_in_haste() => :cross
     else => none
   }
 }
@@ -56,15 +66,18 @@ const escape = '\x1b'
 
 fn Player.press(edit self, key: Char) {
   if @after_key(key) is some(next) {
-    if key == 'c' { @earlier.clear() } else { @earlier.push(@model) }
+    if key is 'c' | 'y' { @earlier.clear() } else { @earlier.push(@model) }
     @model = next
     @carried = none
     @is_warned = false
+    @is_asked_to_cross = false
     return
   }
 
   match (key, @carried) {
     _ if @is_warned => @is_warned = false
+    _ if @is_asked_to_cross => @is_asked_to_cross = false
+    ('c', none) => @is_asked_to_cross = @would_cross_in_haste()
     ('x', none) => @is_warned = @would_lose_by_x()
     ('h', _) => @cursor.column = max(@cursor.column - 1, 0)
     ('l', _) => @cursor.column = min(@cursor.column + 1, 8)
@@ -272,7 +285,7 @@ fn expect_previews(screen: Screen, player: Player, app: App) {
   expect screen.frame.text().contains(" x Throw") == player.is_warned
   if player.is_warned { expect screen.has("x {words_for(app, :drop_stopped)}") }
   if screen.has("c cross") {
-    expect screen.has("c cross now!") == (player.after_key('c') is not none)
+    expect screen.has("c cross now!") == (player.model.after(:cross) is not none)
   }
 }
 
@@ -362,7 +375,10 @@ fn Sitting.look(edit self) {
     frame = @render()
   }
 
-  expect_screen(Screen(frame), @player, @app)
+  // The question changes only the row of keys.
+  screen = Screen(frame)
+  expect screen.has("y yes, cross with no move") == @player.is_asked_to_cross
+  expect_screen(screen, Player { ..@player, is_asked_to_cross: false }, @app)
 }
 
 // Types the keys, and checks the screen before and after each that isn't an arrow.
@@ -374,6 +390,7 @@ fn Sitting.type_keys(edit self, keys: Str) {
     } else if key == 'z'
         and @player.carried is none
         and not @player.is_warned
+        and not @player.is_asked_to_cross
         and not @player.earlier.is_empty() {
       _ = @previews.pop()
     }
@@ -400,7 +417,7 @@ fn Sitting.expect_log(edit self) {
   expect story.log_lines(@app.voyage).first_items(@previews.size).map(line => Text(line.trim()))
     == @previews
   @session.resize((80, 6 * @previews.size + 24))
-  @session.send_keys(if @player.is_warned { " \t" } else { "\t" })
+  @session.send_keys(if @player.is_warned or @player.is_asked_to_cross { " \t" } else { "\t" })
   page = squeezed(@render().text()).replace("▲", "")
   expect page.contains(squeezed(@previews.join("")))
 }
@@ -420,14 +437,14 @@ fn Player.some_keys(self, edit rng: random.Rng) -> Text {
   if @carried is not none { return "{escape}" }
   match rng.below(10) {
     0 => "z".repeat(rng.between(1, 3))
-    1 => rng.sample("hjkldxsuzc{escape}".char_list(), 4).map(key => "{key}").join("")
+    1 => rng.sample("hjkldxsuzcy{escape}".char_list(), 4).map(key => "{key}").join("")
     else => match @model.some_move(edit rng) {
       :drop(room) => "{@walk_to(room)}d"
       :drop_stopped => "x".repeat(rng.between(1, 2))
       :use(room) => "{@walk_to(room)}u"
       :shift(room, spot) =>
         "{@walk_to(room)}s{walk(@model.tiles.get(room)?.spot else @cursor, spot)}s"
-      :cross => "c"
+      :cross => "c".repeat(rng.between(1, 3)) + "y".repeat(rng.below(2))
     }
   }
 }
@@ -456,6 +473,13 @@ test "the screens around an x that cuts rooms off show what the model has" {
   (deal, keys) = each((1, "ldhhhh"), (1, "khujldhh"), (39, "hhhhhd"))
   var sitting = Sitting(u32(deal))
   sitting.type_keys("{keys}xdxzxxzxxxxx")
+  sitting.expect_log()
+}
+
+test "the screens around a crossing with no move show what the model has" {
+  var sitting = Sitting(1)
+  sitting.type_keys("ldjhdllkdjldhskhs" + "ccccyycdczcxc{escape}dzcydccc")
+  expect sitting.app.voyage.crossed == 6
   sitting.expect_log()
 }
 

@@ -1,7 +1,7 @@
 // What the screen shows, and what each key does.
 import extra/term_ui as ui
 import extra/tui { Frame, Key, Mods }
-import ./app { App, Leaving, random_seed }
+import ./app { App, Question, random_seed }
 import ./balloon
 import ./board
 import ./cards
@@ -69,7 +69,7 @@ fn take_key(edit app: App, key: Key, mods: Mods) -> Bool {
 
   // A key with a modifier only answers no, and goes on, so that Ctrl-C and Ctrl-Z still work.
   if mods is not :plain {
-    app.leaving = none
+    app.question = none
     app.dismiss_warning()
     return false
   }
@@ -92,20 +92,21 @@ fn press_on_page(edit app: App, key: Key) -> Bool {
   true
 }
 
-fn ask_to_leave(edit app: App, leaving: Leaving) {
-  if app.is_under_way() { app.leaving = leaving } else { leave(edit app, leaving) }
+fn ask_to_leave(edit app: App, question: Question) {
+  if app.is_under_way() { app.question = question } else { go_ahead(edit app, question) }
 }
 
-fn leave(edit app: App, leaving: Leaving) {
-  match leaving {
+fn go_ahead(edit app: App, question: Question) {
+  match question {
     :quit => ui.quit()
     :new_deal => app = App.new(random_seed())
+    :cross => app.cross()
   }
 }
 
 fn press(edit app: App, key: Key) {
-  if app.leaving.take() is some(leaving) {
-    if key is :char('y') { leave(edit app, leaving) }
+  if app.question.take() is some(question) {
+    if key is :char('y') { go_ahead(edit app, question) }
     return
   }
 
@@ -143,7 +144,7 @@ fn press_to_choose(edit app: App, key: Key) {
     :char('s') => app.pick_up()
     :char('u') => app.use()
     :char('z') => app.undo()
-    :char('c') => app.cross()
+    :char('c') => app.cross_or_ask()
     else => {}
   }
 }
@@ -193,7 +194,7 @@ fn draw(edit frame: Frame, app: App) {
 // A crowded panel takes the keys' row, unless that's asking a question. No key makes a move then.
 fn draw_panel(edit frame: Frame, left: Int, top: Int, app: App) {
   rows = panel.rows(app, width - 2)
-  has_keys = rows.size <= panel.height or app.leaving is not none
+  has_keys = rows.size <= panel.height or app.question is not none
   shown = rows.first_items(if has_keys { panel.height } else { panel.crowded_height })
   for i, row in shown { frame.put_row(left, top + i, row) }
   if has_keys { draw_keys(edit frame, left, top + panel.height, app) }
@@ -213,7 +214,11 @@ fn draw_keys(edit frame: Frame, left: Int, row: Int, app: App) {
 }
 
 fn keys(app: App) -> List<(Text, Text)> {
-  if app.leaving is not none {
+  if app.question == :cross {
+    return [("y", "yes, cross with no move"), ("any other key", "stay")]
+  }
+
+  if app.question is not none {
     return [("y", "yes, abandon this voyage"), ("any other key", "sail on")]
   }
 

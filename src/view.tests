@@ -274,7 +274,7 @@ test "x does nothing while a room is carried, or after arrival" {
   expect words_after("jjjdksx\x1bx", deal: 2).contains("Log: {throw_stopped} -4t. Gone: Parlour.")
 
   // The second arrives with the Aviary stopped.
-  keys = each("{bare_keep}ccccccc", "ldjhdllkdjldhskhsccccccc")
+  keys = each("{bare_keep}ccccccc", "ldjhdllkdjldhskhsc{"cy".repeat(6)}")
   expect screen_after(keys).contains("You arrive") and screen_after("{keys}x") == screen_after(keys)
 }
 
@@ -317,8 +317,37 @@ fn last_logged(keys: Str, deal: u32) -> Text? {
   copy story.log_lines(app_after(keys, deal).voyage).last()
 }
 
-test "a doubled c crosses only one peak" {
+fn asks_to_cross(keys: Str, deal: u32) -> Bool {
+  frame_after(keys, deal: deal).text().lines()[23].trim()
+    == "y yes, cross with no move  any other key stay"
+}
+
+test "a doubled c crosses only one peak, and y then crosses the next" {
   expect last_logged("{suit_two_peaks}cc", 22) == "Over Molehill: 129t and 127♥ aboard."
+  expect asks_to_cross("{suit_two_peaks}cc", 22) and not asks_to_cross("{suit_two_peaks}ccc", 22)
+  expect words_after("{suit_two_peaks}ccc", deal: 22).contains("1 shift, 2 uses left")
+  expect last_logged("{suit_two_peaks}ccccy", 22) == "Over Old Nob: 129t and 127♥ aboard."
+}
+
+test "c asks nothing after a move, unless that was undone" {
+  expect last_logged("{suit_two_peaks}c hku c", 22) == "Over Old Nob: 129t and 131♥ aboard."
+  expect asks_to_cross("{suit_two_peaks}c hku z c", 22)
+}
+
+test "c asks nothing if it's refused, or for the bare keep" {
+  expect screen_after("dcc").contains("The castle is too heavy to clear this peak.")
+  expect not asks_to_cross("dcc", 1)
+  expect screen_after("ld hjd lld ccccccc").contains("You arrive with 2 comfort.")
+}
+
+test "any key but y only closes the question about crossing" (key: Key, mods: tui.Mods) {
+  set_time_limit(120s)
+  if key is :char('y') and mods is :plain { return }
+  var app = app_after("{suit_two_peaks}chk", 22), session = ui.Session.new((80, 24))
+  before = render(edit session, edit app).text()
+  session.send_keys("c")
+  session.send_event(:key(key, mods))
+  expect render(edit session, edit app).text() == before
 }
 
 test "Tab shows the log, and no move can be made from there" {
