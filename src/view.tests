@@ -67,6 +67,12 @@ test "the chosen room says what it needs, where that comes from and what it like
   expect words_after("ldh").contains("Needs ϟ power (has none)")
 }
 
+test "a stopped room ticks no neighbor" {
+  expect words_after("hjjd ljj", deal: 2)
+    .contains("+2♥ beside: Study, Hearth. x drops the stopped rooms.")
+  expect words_after("hjjd ljj z", deal: 2).contains("+2♥ beside: Study, Hearth ✓.")
+}
+
 test "a drop is previewed on the tiles and in words, which the log then repeats" {
   losses = "Throw the Theatre overboard: -21t, -95♥. Cut off: Mill, Pump, Music. "
     + "No water: Boiler, Baths. No heat: Dynamo, Kitchen, Parlour, Bedroom. "
