@@ -24,6 +24,7 @@
 12. `x` never spends a shift or a use.
 13. Alt with a letter never changes my castle or my log.
 14. Pressing only `c`, however often, takes me over one peak at most, unless only the keep is left.
+15. A room's description ticks exactly the neighbors that it gains comfort from.
 
 ## Other rules
 - Balance counts only at a peak. Between peaks the castle may lean as far as it likes.

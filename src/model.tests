@@ -71,10 +71,15 @@ pub fn Model.lean(self) -> Int {
   @aboard().sum(room => @tiles[room].weight * (@tiles[room].spot.column - 4))
 }
 
+// What the room gains by having `other` where it is.
+pub fn Model.comfort_from(self, room: Room, other: Room) -> Int {
+  gains = likes(room).has(other) and @working.has(room) and @working.has(other) and steps(@tiles, room, other) == 1
+  if gains { 2 } else { 0 }
+}
+
 pub fn Model.comfort_of(self, room: Room) -> Int {
   if not @working.has(room) { return 0 }
-  liked = @working.count(other => likes(room).has(other) and steps(@tiles, room, other) == 1)
-  room.comfort + @tiles[room].cheer + 2 * liked
+  room.comfort + @tiles[room].cheer + @aboard().sum(other => @comfort_from(room, other))
 }
 
 pub fn Model.comfort(self) -> Int { @working.sum(room => @comfort_of(room)) }

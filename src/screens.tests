@@ -315,8 +315,7 @@ fn description(model: Model, room: Room) -> Text {
   }
 
   liked = likes(room).filter(other => model.tiles.has(other)).map(other => {
-    counts = model.working.has(other) and model.next_door(room).has(other)
-    "{other.title}{if counts { " ✓" } else { "" }}"
+    "{other.title}{if model.comfort_from(room, other) > 0 { " ✓" } else { "" }}"
   })
 
   if not liked.is_empty() { words += " +2♥ beside: {liked.join(", ")}." }
