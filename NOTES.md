@@ -41,6 +41,8 @@
 - A room that has stopped still weighs as much and holds others up. It starts again when a shift
   brings its supplies back.
 - A room gains 2 comfort for each working neighbor that it likes, which doesn't have to like it back.
+- A carried room is described, ticks and all, as it would be once put down. Over a square where it
+  can't be put down, it's described as it still stands.
 - A shift goes to any free square where the room is still attached afterwards. Whatever that cuts
   off falls.
 - A shift's words give its columns and then its rows, and leave out a zero: "2 left and 1 up".

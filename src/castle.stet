@@ -137,8 +137,13 @@ pub fn Castle.lean(self) -> Int {
 }
 
 // Whether `other` works, and shares a wall, a floor or a ceiling with the room.
-pub fn Castle.has_next_door(self, room: Room, other: Room) -> Bool {
+fn Castle.has_next_door(self, room: Room, other: Room) -> Bool {
   @works(other) and are_neighbors(@tiles, room, other)
+}
+
+// Whether the room has more comfort for being beside `other`.
+pub fn Castle.gains_from(self, room: Room, other: Room) -> Bool {
+  @works(room) and likes(room).has(other) and @has_next_door(room, other)
 }
 
 pub fn Castle.comfort_of(self, room: Room) -> Size {
@@ -156,7 +161,7 @@ pub fn Castle.comfort_of(self, room: Room) -> Size {
 
   tile = @tiles.get(room) else return 0
   if not @works(room) { return 0 }
-  liked = likes(room).count(other => @has_next_door(room, other))
+  liked = likes(room).count(other => @gains_from(room, other))
   room.comfort + tile.cheer + neighbor_bonus * liked
 }
 

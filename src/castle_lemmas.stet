@@ -134,9 +134,9 @@ pub proof fn more_cheer_is_no_less_comfort(a: Castle, b: Castle, room: Room) {
   require if a.has(room) { b.tiles[room].cheer >= a.tiles[room].cheer }
   claim b.comfort_of(room) >= a.comfort_of(room)
 
-  prove every other: Room { a.has_next_door(room, other) == b.has_next_door(room, other) }
-  prove likes(room).count(other => a.has_next_door(room, other))
-    == likes(room).count(other => b.has_next_door(room, other))
+  prove every other: Room { a.gains_from(room, other) == b.gains_from(room, other) }
+  prove likes(room).count(other => a.gains_from(room, other))
+    == likes(room).count(other => b.gains_from(room, other))
 }
 
 proof fn same_tiles(a: Tiles, b: Tiles) {

@@ -73,7 +73,10 @@ pub fn Model.lean(self) -> Int {
 
 // What the room gains by having `other` where it is.
 pub fn Model.comfort_from(self, room: Room, other: Room) -> Int {
-  gains = likes(room).has(other) and @working.has(room) and @working.has(other) and steps(@tiles, room, other) == 1
+  gains = likes(room).has(other)
+    and @working.has(room)
+    and @working.has(other)
+    and steps(@tiles, room, other) == 1
   if gains { 2 } else { 0 }
 }
 

@@ -69,7 +69,7 @@ fn describe(castle: Castle, room: Room) -> List<Run> {
   liked = likes(room).filter(other => castle.has(other))
   if not liked.is_empty() {
     ticked =
-      liked.map(other => "{other.title}{if castle.has_next_door(room, other) { " ✓" } else { "" }}")
+      liked.map(other => "{other.title}{if castle.gains_from(room, other) { " ✓" } else { "" }}")
     runs.push(run("+{neighbor_bonus}♥ beside: {ticked.join(", ")}. "))
   }
 
