@@ -274,6 +274,12 @@ test "a stopped room's description and the rules name x" {
   expect words_after("?").contains("x throws all the stopped rooms overboard")
 }
 
+test "a carried room's description doesn't name x" {
+  parlour = "Parlour. Needs ▲ heat (has none). +2♥ beside: Tearoom."
+  expect words_after("jjjd k s", deal: 2).contains("{parlour} Carry it")
+  expect words_after("jjjd k s\x1b", deal: 2).contains("{parlour} x drops the stopped rooms.")
+}
+
 test "x does nothing while a room is carried, or after arrival" {
   expect frame_after("jjjdksx", deal: 2).text() == frame_after("jjjdks", deal: 2).text()
   expect words_after("jjjdksx\x1b", deal: 2).contains("Load 161t")
