@@ -97,6 +97,13 @@ fn Player.press(edit self, key: Char) {
   }
 }
 
+// Whether the key would do anything now.
+fn Player.heeds(self, key: Char) -> Bool {
+  var trial = copy self
+  trial.press(key)
+  trial != self
+}
+
 // The screen, cut up as a player sees it. The keep's title shows where everything else is.
 type Screen { frame: Frame, lines: List<List<Char>>, left: Int, keep_row: Int, tile_height: Int }
 
@@ -319,16 +326,20 @@ fn description(model: Model, room: Room) -> Text {
   })
 
   if not liked.is_empty() { words += " +2♥ beside: {liked.join(", ")}." }
-  if not model.working.has(room) { words += " x drops the stopped rooms." }
   words
 }
+
+const x_offer = "x drops the stopped rooms."
 
 // The panel starts with the room's description, unless that has made way for the previews. A
 // carried room is described as it would be if it were put down.
 fn expect_description(screen: Screen, player: Player, app: App) {
   room = player.carried else player.chosen() else return
   model = if player.carried is none { copy player.model } else { player.previewed() }
-  words = description(model, room)
+  offers_x = not model.working.has(room) and player.heeds('x')
+  expect offers_x or not screen.has(x_offer)
+
+  words = description(model, room) + if offers_x { " {x_offer}" } else { "" }
   if screen.has(words) { return }
 
   rows = panel.rows(app, 78)
