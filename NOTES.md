@@ -82,8 +82,8 @@
 - If it would cut off a working room, the first `x` only previews it, on the tiles, in the figures
   and in words. A second `x` makes the move. Any other key just closes the preview, and doesn't end
   the following of a course.
-- A stopped room's description ends "x drops the stopped rooms." So does that of a carried room
-  that would be stopped once it's put down. The row of keys doesn't name `x`.
+- A stopped room's description ends "x drops the stopped rooms.", unless it's being carried. The row
+  of keys doesn't name `x`.
 
 ### The navigator
 - `a` shows a course over the next peak, in the log's words, with the load, the limit (lift

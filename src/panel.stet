@@ -43,7 +43,7 @@ fn supply_run(supply: Supply) -> Run {
   run("{palette.supply_mark(supply)} {supply.name}", palette.ink(palette.supply_color(supply)))
 }
 
-fn describe(castle: Castle, room: Room) -> List<Run> {
+fn describe(castle: Castle, room: Room, is_carried: Bool) -> List<Run> {
   var runs: List<Run> = [run("{room.title}. ", palette.strong)]
   for i, supply in room.needs {
     givers = Room.all.filter(giver => giver.gives == supply and castle.supplies(giver, room))
@@ -74,7 +74,7 @@ fn describe(castle: Castle, room: Room) -> List<Run> {
   }
 
   if room == :keep { runs.push(run("Anything cut off from it falls.")) }
-  if not castle.works(room) {
+  if not castle.works(room) and not is_carried {
     runs += [run("x", palette.key), run(" drops the stopped rooms.")]
   }
 
@@ -114,7 +114,11 @@ fn paragraphs(app: App) -> List<Paragraph> {
   var out = List<Paragraph>()
   next = app.preview()
   if app.carried is some(room) {
-    out.push(Paragraph { kind: :detail, runs: describe((next else app.voyage).castle, room) })
+    out.push(Paragraph {
+      kind: :detail,
+      runs: describe((next else app.voyage).castle, room, is_carried: true),
+    })
+
     if next is none and app.notice.is_empty() {
       out.push(Paragraph {
         kind: :notice,
@@ -122,7 +126,11 @@ fn paragraphs(app: App) -> List<Paragraph> {
       })
     }
   } else if app.selected() is some(room) {
-    out.push(Paragraph { kind: :detail, runs: describe(app.voyage.castle, room) })
+    out.push(Paragraph {
+      kind: :detail,
+      runs: describe(app.voyage.castle, room, is_carried: false),
+    })
+
     if app.use_preview() is some(after) {
       out.push(Paragraph { kind: :preview, runs: offer_use(app.voyage, after) })
     }
