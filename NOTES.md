@@ -1,10 +1,8 @@
 # Notes
 
 ## Open questions about the spec
-- **What should `x` do when the stopped rooms hold up working ones?** Those are cut off and fall,
-  and the ticket gives `x` no preview, but rule 4 says that every knock-on loss is seen first. So
-  just then `x` takes two presses, and the first previews the move. A preview that was always there
-  would keep it to one, but would often push out the room's description and the last log line.
+- **What should a carried room tick while it's over a square where it can't be put down?** For now
+  it ticks the neighbors that it gains from where it still stands. It could tick none.
 
 ## Rules that must always hold
 1. The weight and the balance that I'm shown are exact sums over the rooms still attached.
@@ -66,7 +64,7 @@
   too.
 - The arrival retells the move that cost the most comfort, unless that's too long to fit.
 - Quitting or dealing again in the middle of a voyage asks first. Ctrl-C doesn't ask, and prints no
-  log.
+  log. Nor does `n` after arrival.
 - If no move stands since the last crossing, a `c` that would cross asks first. `y` crosses, and any
   other key, `c` included, only closes the question. There's no question for the bare keep, or when
   crossing is the next step of the course that's being followed.
@@ -77,11 +75,12 @@
 ### Dropping the stopped rooms
 - `x` throws every stopped room overboard as one move, and leaves the cursor where it was. With none
   it's refused. It does nothing while any room is carried, or after arrival.
+- An `x` that takes one press has no preview, not even of the lean that it leaves.
 - Its log entry lists all the stopped rooms under "Gone", and any working ones that fall with them
   under "Cut off". A room that stops because of that stays aboard until the next `x`.
 - If it would cut off a working room, the first `x` only previews it, on the tiles, in the figures
-  and in words. A second `x` makes the move. Any other key just closes the preview, and doesn't end
-  the following of a course.
+  and in words. A second `x` makes the move, however soon it comes. Any other key just closes the
+  preview, and doesn't end the following of a course.
 - A stopped room's description ends "x drops the stopped rooms.", unless it's being carried. The row
   of keys doesn't name `x`.
 
@@ -101,7 +100,7 @@
 - A crossing, any other move, an undo or Esc ends the following. An Esc that closes a page or
   answers a question doesn't, and nor does picking up a room.
 - While following, the course's page shows the steps that are left, under their first numbers.
-- A course never uses `x`.
+- A course never uses `x`, and may have needless steps.
 - Only `s` puts down a room that the navigator has picked up. Enter and Space also put down one of
   the player's own choosing.
 - `z` and `a` work while a room is carried for the navigator, and Esc puts it back.
