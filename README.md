@@ -72,8 +72,9 @@ takes about five minutes, so it isn't among the everyday tests:
     stet build slow/scores.stet -o tmp/scores && tmp/scores
 
 ## What's proved
-The proofs are about the game's rules. Which key does what, the words, and all that's drawn,
-including the previews, are only tested. It isn't proved that the program never crashes or hangs.
+The proofs are about the game's rules, and the last two about what Alt and `c` can't do. Otherwise
+which key does what, the words, and all that's drawn, including the previews, are only tested. It
+isn't proved that the program never crashes or hangs.
 - Weight and lean are exact sums over the rooms aboard, and each of those is joined to the keep.
 - A drop or a shift leaves every other room where it was, unless it touches nothing that's left.
 - A room works exactly when each of its supplies traces back to a source, and each giver on the way
@@ -112,6 +113,10 @@ including the previews, are only tested. It isn't proved that the program never 
 - A course's next step always starts from where you are now, and making it gives exactly the castle
   and the log that the course foretold. That you're then led on through the rest of the course is
   only tested.
+- A key with Alt never changes the castle or the log, closes a page, puts a room back or ends the
+  following. That what the terminal sends for it is read as Alt is only tested.
+- Pressing only `c`, however often, takes you over one peak at most, unless only the keep is left.
+  Just when `c` asks or crosses, and that `y` then crosses, is only tested.
 
 ## What's checked as it runs, or only tested
 That each mountain's limit is lower than the last is checked on every deal. That each step of a
@@ -127,7 +132,8 @@ These are only tested, mostly on random voyages beside a plain model of the rule
 - That the figures show, without color, whether you could cross after a drop or a shift.
 - That `x` does nothing while a room is carried, and that any other key only closes its warning.
 - That every preview is on the screen in full, and that the log then says the same.
-- That a room's description names the rooms that supply it, and ticks those that improve it.
+- That a room's description names the rooms that supply it, ticks exactly those that it gains
+  comfort from, and doesn't offer `x` while the room is carried.
 - That the navigator always finds a course, and the same one for the same deal and moves. Its two
   seconds are tested on the slowest position that was found.
 - The navigator's scores: its floor of 30 and an average of at least 68 by the slow check above, and
