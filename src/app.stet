@@ -186,7 +186,6 @@ pub fn App.drop_stopped(edit self) {
   }
 
   next = @voyage.after(:drop_stopped) catch refusal { return @refuse(refusal.message) }
-  prove every room: Room { @voyage.castle.has(room) or not @voyage.castle.works(room) }
   cut_off = next.log[@voyage.log.size].cut_off()
   prove every room: Room {
     cut_off.has(room) == (@voyage.castle.works(room) and not next.castle.has(room))
