@@ -1,9 +1,5 @@
 # Notes
 
-## Open questions about the spec
-- **What should a carried room tick while it's over a square where it can't be put down?** For now
-  it ticks the neighbors that it gains from where it still stands. It could tick none.
-
 ## Rules that must always hold
 1. The weight and the balance that I'm shown are exact sums over the rooms still attached.
 2. A room that's cut off from the keep falls, and no other room does unless I drop it.
@@ -25,86 +21,67 @@
 15. A room's description ticks exactly the neighbors that it gains comfort from.
 
 ## Other rules
-- Balance counts only at a peak. Between peaks the castle may lean as far as it likes.
-- A voyage can't be lost. A castle that's too heavy or lopsided can't cross, and the player goes on
-  dropping rooms. The worst ending is to arrive in the bare keep.
-- Only the card's limit has to fall at each peak, so lift may spare a sacrifice.
-- Nine rooms have a use. Some help with the next peak, and others make the rooms next door lighter
-  or more comfortable. No use scores by itself.
-- Rooms hold each other through a wall, a floor or a ceiling, but not a corner. One may hang below
-  another. The board is nine squares by five.
-- The keep can't be dropped or shifted.
+These are the ones that neither SPEC.md nor README.md gives.
+
+### The castle and the mountains
+- The board is nine squares by five. Rooms hold each other through a wall, a floor or a ceiling, but
+  not a corner, and one may hang below another.
 - A supply's reach is counted in steps across and up or down, through rooms or open air. A giver
   serves any number of rooms.
 - A room that has stopped still weighs as much and holds others up. It starts again when a shift
   brings its supplies back.
 - A room gains 2 comfort for each working neighbor that it likes, which doesn't have to like it back.
-- A carried room is described, ticks and all, as it would be once put down. Over a square where it
-  can't be put down, it's described as it still stands.
-- A shift goes to any free square where the room is still attached afterwards. Whatever that cuts
-  off falls.
-- A shift's words give its columns and then its rows, and leave out a zero: "2 left and 1 up".
-- There's one shift and two uses before each peak, in any order among the drops, and they can't be
-  saved up. A room is used once at most before a peak, and a use that would change nothing next
-  door is refused.
+- Balance counts only at a peak. Between peaks the castle may lean as far as it likes.
+- A deal starts with a lean of at most 10. Its first mountain is calm, and every mountain allows a
+  level castle.
+- Only the card's limit has to fall at each peak, so lift may spare a sacrifice.
+
+### Uses
+Nine rooms have a use, and no use scores by itself. Uses, shifts and drops may come in any order.
 - The Boiler lifts 8 tons, the Dynamo 5 and the Lookout 3, and the Ballast allows 15 more lean each
-  way. That lasts until the next peak, and counts only while the room works.
-- The Crane gives two more shifts before the next peak, even if it's then dropped.
-- The Joinery takes a ton off each neighbor, down to half of its first weight, rounded up. That
-  can unbalance the castle, so its preview gives the new lean, with a ! if that's too far.
-- A ball adds 2 comfort to each working neighbor that has some of its own, and a play or a feast
-  adds 1. A room can gain 4 in all, and keeps it after the host has gone.
-- The first mountain is always calm, and every mountain allows a level castle.
-- A deal starts with all thirty rooms working, at least 128 comfort and a lean of at most 10.
-- While a drop or a shift is previewed, the other tiles are marked as they would be after it, and
-  the level's ○ is on the safe stretch only if the castle would then be balanced. If the move
-  would lose or regain lift, the new limit is shown too. The tons over are those before the move.
+  way, until the next peak.
+- The Crane's shifts stay even if it's then dropped.
+- The Joinery takes a ton off each neighbor, down to half of its first weight, rounded up.
+- A ball in the Ballroom adds 2 comfort to each working neighbor that has some of its own, and a play
+  in the Theatre or a feast in the Kitchen adds 1. A room can gain 4 in all, and keeps it after the
+  host has gone.
+
+### Previews and words
+- While a drop, a shift or a warned `x` is previewed, the other tiles are marked as they would be
+  after it, and the level's ○ is on the safe stretch only if the castle would then be balanced. If
+  the move would lose or regain lift, the new limit is shown too. The tons over are those before it.
+- The Joinery's preview gives any new lean, with a ! if that's too far. An `x` that takes one press
+  has no preview, not even of the lean.
+- A carried room is described, ticks and all, as it would be once put down. Over a square where it
+  can't be put down, it's described and ticked as it still stands.
+- A stopped room's description ends "x drops the stopped rooms.", unless it's being carried.
+- A shift's words give its columns and then its rows, and leave out a zero: "2 left and 1 up".
+- The words for `x` list the stopped rooms under "Gone", and any working ones that fall with them
+  under "Cut off". A room that stops because of that stays aboard until the next `x`.
 - A preview is never left out to make space. The last log line goes first, then the room's
   description, and then the row of keys. A refusal's words go only if the previews fill that row
   too.
 - The arrival retells the move that cost the most comfort, unless that's too long to fit.
+
+### Keys
+- `x` is refused if no room has stopped. `x` and `a` do nothing after arrival, or while the player
+  carries a room of their own choosing.
+- Enter and Space put down a room as `s` does, unless the navigator picked it up. While it's carried
+  for the navigator, `z` and `a` work too, and Esc puts it back.
 - Quitting or dealing again in the middle of a voyage asks first. Ctrl-C doesn't ask, and prints no
   log. Nor does `n` after arrival.
-- If no move stands since the last crossing, a `c` that would cross asks first. `y` crosses, and any
-  other key, `c` included, only closes the question. There's no question for the bare keep, or when
-  crossing is the next step of the course that's being followed.
-- Alt with a letter, or with any other key, makes no move, closes no page, puts no room back and
-  ends no following. It only answers no to an open question, or closes the warning of `x`.
 - A terminal under 80 by 24 takes no moves, since it can't show their previews. `q` quits at once.
 
-### Dropping the stopped rooms
-- `x` throws every stopped room overboard as one move, and leaves the cursor where it was. With none
-  it's refused. It does nothing while any room is carried, or after arrival.
-- An `x` that takes one press has no preview, not even of the lean that it leaves.
-- Its log entry lists all the stopped rooms under "Gone", and any working ones that fall with them
-  under "Cut off". A room that stops because of that stays aboard until the next `x`.
-- If it would cut off a working room, the first `x` only previews it, on the tiles, in the figures
-  and in words. A second `x` makes the move, however soon it comes. Any other key just closes the
-  preview, and doesn't end the following of a course.
-- A stopped room's description ends "x drops the stopped rooms.", unless it's being carried. The row
-  of keys doesn't name `x`.
-
 ### The navigator
-- `a` shows a course over the next peak, in the log's words, with the load, the limit (lift
-  included) and the lean at the crossing. It does nothing after arrival, or while the player carries
-  a room of their own choosing.
-- The same deal and moves always get the same course, within two seconds. So after a course's first
-  steps the advice is the rest of it, whether they were followed or made by hand.
-- Following it all the way scores at least 30 on each of deals 0 to 8999, and at least 68 on average.
-  On deals 1 to 20 it averages at least 55, and scores at least 30 after any one first drop of the
-  player's own that leaves at least 60 comfort.
-- At the last peak it keeps at least as much comfort as any way over by up to three drops and any
-  uses left of the Boiler, Dynamo, Lookout and Ballast. That goes for the rest of a course too.
-- Enter on the course's page readies its first step, and each step readies the next. The keys that
-  close the other pages close this one, and change nothing.
-- A crossing, any other move, an undo or Esc ends the following. An Esc that closes a page or
-  answers a question doesn't, and nor does picking up a room.
-- While following, the course's page shows the steps that are left, under their first numbers.
-- A course never uses `x`, and may have needless steps.
-- Only `s` puts down a room that the navigator has picked up. Enter and Space also put down one of
-  the player's own choosing.
-- `z` and `a` work while a room is carried for the navigator, and Esc puts it back.
-- The navigator's line names a key only while that key would make the step. Otherwise it names the
-  step's room, or the mountain. It's under the cards, and covers nothing but the highest roofs.
-- The arrival says before how many peaks the player asked, if any. A peak counts once, followed or
-  not, and undo doesn't uncount it. A new deal starts from none.
+- A course's page gives the load, the limit (lift included) and the lean at the crossing. While the
+  course is followed, the page shows the steps that are left, under their first numbers.
+- After a course's first steps the advice is the rest of it, whether they were followed or made by
+  hand. So what README.md promises of the last peak goes for the rest of a course too.
+- A course may have needless steps.
+- Following it all the way on deals 1 to 20 averages at least 55.
+- The following ends at the crossing. It goes on after picking up a room, and after a key that only
+  closes a page, a question or the warning of `x`, even if that's Esc.
+- When the navigator's line can't name a key, it names the step's room, or the mountain. It covers
+  nothing but the highest roofs.
+- A peak counts once in the arrival's record of asking, whether its course was followed or not. A new
+  deal starts from none, and with none the arrival doesn't mention it.

@@ -44,10 +44,11 @@ line, and `?` gives the rules. The log is printed when you quit. Nothing is save
 
 `x` throws every stopped room overboard in one move, wherever the cursor is, and spends no shift or
 use. If they hold up working rooms, the first `x` previews what would be lost, and a second makes
-the move.
+the move, however soon it comes.
 
-If you've made no move since the last peak, `c` asks before it crosses another, and `y` says yes. It
-doesn't ask for the bare keep, or for the next step of a course that you're following.
+If you've made no move since the last peak, `c` asks before it crosses another, and `y` says yes. Any
+other key, `c` included, only closes the question. It doesn't ask for the bare keep, or for the next
+step of a course that you're following.
 
 Alt with a letter only answers no to a question, or closes the warning of `x`. A terminal sends it
 as Esc and then the letter, so a letter that arrives within 50 ms of Esc is taken for Alt, and

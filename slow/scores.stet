@@ -1,4 +1,4 @@
-// Follows the navigator from every position for which NOTES.md promises a score. It takes a few
+// Follows the navigator from every position for which README.md promises a score. It takes a few
 // minutes, so the gate leaves it out. `stet run` is too slow for it, so build it:
 //
 //     stet build slow/scores.stet -o tmp/scores && tmp/scores
