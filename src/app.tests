@@ -1,5 +1,4 @@
-import extra/term_ui as ui
-import ./view
+import ./game { Game, escape }
 
 // Drops the rooms one at a time, which takes more steps than the navigator would.
 fn long_course(start: Voyage) -> Course {
@@ -16,16 +15,11 @@ fn long_course(start: Voyage) -> Course {
   Course.of(start, moves + [:cross]) else panic("the bare keep can cross")
 }
 
-fn screen_after(edit app: App, keys: Str) -> Text {
-  var session = ui.Session.new((80, 24))
-  session.send_keys(keys, uses_alt: false)
-  session.render((edit provider) => with ui.View = edit provider { view.show(edit app) }).text()
-}
-
 fn long_page_after(keys: Str) -> Text {
-  var app = App.new(1)
-  app.course = long_course(app.voyage)
-  screen_after(edit app, keys)
+  var game = Game(1)
+  game.app.course = long_course(game.app.voyage)
+  game.press(keys)
+  game.screen()
 }
 
 test "a long course opens at its first step, and scrolls above its figures" {
@@ -38,14 +32,17 @@ test "a long course opens at its first step, and scrolls above its figures" {
 }
 
 test "the question about crossing keeps the following, unless it's answered with y" {
-  var app = App.new(22)
-  _ = screen_after(edit app, "hhkkd lljju ksllljjjs hhhu d hhkd jd lllkd c")
-  app.course = Course.of(app.voyage, [:use(:ballroom), :cross])
-  following = screen_after(edit app, "a\r")
+  var game = Game(22, "hhkkd lljju ksllljjjs hhhu d hhkd jd lllkd c")
+  game.app.course = Course.of(game.app.voyage, [:use(:ballroom), :cross])
+  game.press("a\r")
+  following = game.screen()
   expect following.contains("step 1 of 2: press u.")
 
-  asked = screen_after(edit app, "c")
-  expect asked.contains("cross with no move") and asked.contains("step 1 of 2: use the Ballroom.")
-  expect screen_after(edit app, each("c", "d", "u", "z", "\x1b")) == following
-  expect not screen_after(edit app, "cy").contains("Navigator") and app.voyage.crossed == 2
+  game.press("c")
+  expect game.screen().contains("cross with no move")
+  expect game.screen().contains("step 1 of 2: use the Ballroom.")
+  game.press(each("c", "d", "u", "z", escape))
+  expect game.screen() == following
+  game.press("cy")
+  expect not game.screen().contains("Navigator") and game.app.voyage.crossed == 2
 }

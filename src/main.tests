@@ -2,6 +2,7 @@
 import sockets { FakeSignals }
 import system { FakeEnv, FakeLog, FakeStdin, FakeStdout }
 import unix { FakeTerminal }
+import ./game { escape }
 
 with Env = FakeEnv.new(),
   Log = FakeLog.new(),
@@ -9,8 +10,6 @@ with Env = FakeEnv.new(),
   Stdin = FakeStdin { input: [], stays_open: true },
   Stdout, Console = FakeStdout.new(),
   Terminal = FakeTerminal.new()
-
-const escape = "\x1b"
 
 // What a terminal sends for Alt with the letter.
 fn alt(letter: Char) -> Text { "{escape}{letter}" }

@@ -1,42 +1,14 @@
 // Asks the navigator by the keys, and reads the answers off the screen.
 import random
-import extra/term_ui as ui
 import ./cards { lean_mark }
+import ./game { Game, escape }
 import ./model { Model }
-import ./view
 import ./voyage { Move }
-
-const escape = "\x1b"
-
-type Game { app: App, session: ui.Session, screen: Text = "" }
-
-fn Game.new(deal: u32, keys: Str) -> Game {
-  var game = Game { app: App.new(deal), session: ui.Session.new((80, 24)) }
-  game.press(keys)
-  game
-}
-
-fn Game.render(edit self) {
-  frame = @session.render((edit provider) => with ui.View = edit provider { view.show(edit @app) })
-  @screen = frame.text()
-}
-
-// Types the keys, and waits for whatever was dropped to fall out of sight.
-fn Game.press(edit self, keys: Str) {
-  @session.send_keys(keys, uses_alt: false)
-  @render()
-  if @app.fall is none { return }
-  while @app.fall is not none { @app.keep_falling() }
-  @render()
-}
-
-// The screen's words, however they're wrapped.
-fn Game.words(self) -> Text { @screen.replace("\n", " ").words().list().join(" ") }
 
 // The steps on the course's page, each with its number.
 fn Game.steps(self) -> List<Text> {
   var steps = List<Text>()
-  for line in @screen.lines()[2..22] {
+  for line in @screen().lines()[2..22] {
     words = line.words().list().join(" ")
     if words.is_empty() { continue }
     if line[1].is_digit() { steps.push(words) } else { steps[steps.size - 1] += " {words}" }
@@ -47,17 +19,17 @@ fn Game.steps(self) -> List<Text> {
 
 test "a shows a course, and Esc goes back with nothing changed" {
   var game = Game(1, "a")
-  page = copy game.screen
+  page = game.screen()
   expect game.words().starts_with("The navigator's course over Molehill")
   expect game.steps().last() is some(last)
     and last.starts_with("{game.steps().size}. Over Molehill:")
 
   game.press(each(escape, "q", "\t", "?"))
-  expect game.screen == Game(1, "").screen and game.app.voyage.log.is_empty()
+  expect game.screen() == Game(1).screen() and game.app.voyage.log.is_empty()
   game.press("z")
-  expect game.screen.contains("nothing to undo")
+  expect game.screen().contains("nothing to undo")
   game.press("a")
-  expect game.screen == page
+  expect game.screen() == page
 }
 
 test "the page has the log's words, and the model's figures at the crossing" {
@@ -70,7 +42,7 @@ test "the page has the log's words, and the model's figures at the crossing" {
   expect game.steps().size == course.steps.size
   for i, step in course.steps {
     if step.move is :cross {
-      expect game.screen.contains(
+      expect game.screen().contains(
         "load {model.weight()}t, limit {model.max_weight()}t, lean {lean_mark(model.lean())}."
       )
     }
@@ -89,23 +61,23 @@ test "the bare keep's course is just the crossing" {
 
 test "a does nothing while a room of the player's choosing is carried, or after arrival" {
   keys = each("shhk", "shs", "{bare_keep}ccccccc")
-  expect Game(1, "{keys}a").screen == Game(1, keys).screen
+  expect Game(1, "{keys}a").screen() == Game(1, keys).screen()
 }
 
 test "an earlier answer isn't shown after a move or an undo" {
-  expect Game(1, "a{escape}da").screen == Game(1, "da").screen
-  expect Game(1, "da{escape}za").screen == Game(1, "a").screen
+  expect Game(1, "a{escape}da").screen() == Game(1, "da").screen()
+  expect Game(1, "da{escape}za").screen() == Game(1, "a").screen()
 }
 
 test "the row of keys and the rules name a" {
-  expect Game(1, "").words().ends_with("c cross a ask Tab log ? rules n new q quit")
+  expect Game(1).words().ends_with("c cross a ask Tab log ? rules n new q quit")
   expect Game(1, "d").words().ends_with("c cross now! a ask Tab log ? rules n new q quit")
   expect Game(1, "?").words().contains("a asks the navigator")
   expect Game(1, "?").words().contains("the arrival counts it.")
 }
 
 fn Game.line(self) -> Text? {
-  Text((try @screen.lines().first_where(line => line.contains("Navigator"))).trim())
+  Text((try @screen().lines().first_where(line => line.contains("Navigator"))).trim())
 }
 
 fn Game.named_key(self) -> Text? {
@@ -134,10 +106,10 @@ fn Game.follow_course(edit self) {
 }
 
 test "following the named keys logs each course word for word, and arrives" {
-  var game = Game(1, "")
+  var game = Game(1)
   for _ in 0..7 { game.follow_course() }
   expect game.app.voyage.score() is some(score) and score >= 30
-  expect game.screen.contains("You asked the navigator before 7 of 7 peaks.")
+  expect game.screen().contains("You asked the navigator before 7 of 7 peaks.")
 }
 
 test "a heavy castle that has lost half its comfort isn't cut down to the keep" {
@@ -154,7 +126,7 @@ test "at Mt Dread the course keeps as much as three drops and the Boiler would" 
   expect (game.app.voyage.castle.weight(), game.app.voyage.castle.comfort()) == (77, 54)
   game.follow_course()
   expect game.app.voyage.score() is some(score) and score >= 38
-  expect game.screen.contains("You asked the navigator before 1 of 7 peaks.")
+  expect game.screen().contains("You asked the navigator before 1 of 7 peaks.")
 }
 
 test "a castle that the Joinery has unbalanced gets a course with the use that's left" {
@@ -168,7 +140,7 @@ test "a castle that the Joinery has unbalanced gets a course with the use that's
 
 // Follows deal 1 until the navigator names this key, with a move behind it to undo.
 fn ready_for(key: Str) -> Game {
-  var game = Game(1, "")
+  var game = Game(1)
   loop {
     game.press("a\r")
     game.take_step()
@@ -194,33 +166,33 @@ test "an undo or Esc ends the following, even while a room is carried for it" {
 
 test "a page, a question or a key that isn't the step's leaves the step ready" {
   var game = ready_for(each("d", "s", "u", "c"))
-  screen = copy game.screen
+  screen = game.screen()
   for keys in ["\t\x1b", "?\r", "a\x1b", "a\r\r", "q\x1b", "nn", " ", "w"] {
     game.press(keys)
-    expect game.screen == screen
+    expect game.screen() == screen
   }
 }
 
 test "a refused key doesn't end the following" {
   game = Game(1, "a\rz")
-  expect game.screen.contains("nothing to undo") and game.line() == Game(1, "a\r").line()
+  expect game.screen().contains("nothing to undo") and game.line() == Game(1, "a\r").line()
 }
 
 test "away from the step, the line names its room, and a and Enter ready it again" {
   (key, verb) = each(("d", "drop"), ("s", "shift"), ("u", "use"))
   var game = ready_for(key)
-  screen = copy game.screen
+  screen = game.screen()
   room = game.app.carried else game.app.selected() else panic("the step is ready")
   game.press(if game.app.cursor.row == 0 { "j" } else { "k" })
-  expect game.named_key() is none and game.screen.contains(": {verb} the {room.title}")
+  expect game.named_key() is none and game.screen().contains(": {verb} the {room.title}")
   game.press("a\r")
-  expect game.screen == screen
+  expect game.screen() == screen
 }
 
 test "the line names the mountain while c wouldn't cross it" {
   var game = ready_for("c")
   game.press("q")
-  expect game.named_key() is none and game.screen.contains(": cross Molehill.")
+  expect game.named_key() is none and game.screen().contains(": cross Molehill.")
 }
 
 test "a while following shows the rest of the same course" {
@@ -236,7 +208,7 @@ test "a while following shows the rest of the same course" {
 
 // The move that a key would make, found by trying it on a copy of the game.
 fn Game.move_by(self, key: Str) -> Move? {
-  var trial = Game { app: @app, session: ui.Session.new((80, 24)) }
+  var trial = Game.of(@app)
   trial.press(key)
   trial.app.voyage.log.get(@app.voyage.log.size)?.move
 }
@@ -245,9 +217,9 @@ const stray_keys: List<Char> = "hjklhjklddxssuuzcaa\r\r\x1b\t ".char_list()
 
 test "whatever is typed, the line lasts as long as the following, and its key is true" (seed: u32) {
   set_time_limit(120s)
-  var game = Game(seed, ""), rng = random.new(seed), to_follow = List<Move>()
+  var game = Game(seed), rng = random.new(seed), to_follow = List<Move>()
   for _ in 0..80 {
-    (before, is_on_course) = (copy game.app, game.screen.contains("navigator's course"))
+    (before, is_on_course) = (copy game.app, game.screen().contains("navigator's course"))
     keen = game.named_key() else Text(if is_on_course { "\r" } else { "a" })
     key = if rng.below(2) == 0 { keen } else { "{stray_keys[rng.below(stray_keys.size)]}" }
     game.press(key)
@@ -277,10 +249,10 @@ test "whatever is typed, the line lasts as long as the following, and its key is
 test "picking up the step's room keeps the following, but d and a then do nothing" {
   var game = ready_for("d")
   game.press("s")
-  screen = copy game.screen
+  screen = game.screen()
   expect game.line() is not none and game.named_key() is none
   game.press("da")
-  expect game.screen == screen
+  expect game.screen() == screen
 }
 
 test "another move ends the following" {
@@ -303,25 +275,25 @@ test "x ends the following, and the next course starts from what it left" {
 
 test "a refused x doesn't end the following" {
   game = Game(1, "a\rx")
-  expect game.screen.contains("No room has stopped.")
+  expect game.screen().contains("No room has stopped.")
   expect game.line() == "Navigator, step 1 of 8: press d."
 }
 
 test "the warning of x names no step's key, and closing it keeps the following" {
   var game = Game(1, "lda\r")
   while game.app.carried is not none { game.take_step() }
-  screen = copy game.screen
+  screen = game.screen()
   game.press("x")
   expect game.app.is_warned and game.line() is not none and game.named_key() is none
   game.press(escape)
-  expect game.screen == screen
+  expect game.screen() == screen
 }
 
 test "x does nothing while a room is carried for the navigator" {
   var game = ready_for("s")
-  screen = copy game.screen
+  screen = game.screen()
   game.press("x")
-  expect game.screen == screen
+  expect game.screen() == screen
 }
 
 test "c asks nothing if it's the next step of a course that's being followed" {
@@ -329,8 +301,8 @@ test "c asks nothing if it's the next step of a course that's being followed" {
   keys = "ldjhdllkdjldhskhsca"
   expect Game(1, keys).steps() == ["1. Over Tea Cosy: 12t and 2♥ aboard."]
   expect Game(1, "{keys}\rc").app.voyage.crossed == 2
-  expect Game(1, "{keys}\rcc").screen.contains("cross with no move")
-  expect Game(1, "{keys}{escape}c").screen.contains("cross with no move")
+  expect Game(1, "{keys}\rcc").screen().contains("cross with no move")
+  expect Game(1, "{keys}{escape}c").screen().contains("cross with no move")
 }
 
 test "the arrival counts each peak once, right after the verdict" {
@@ -341,14 +313,14 @@ test "the arrival counts each peak once, right after the verdict" {
 
 test "undo doesn't uncount a peak, and the log says nothing of it before the arrival" {
   var game = Game(1, "da{escape}z{bare_keep}cccccc\t")
-  expect not game.screen.contains("You asked")
+  expect not game.screen().contains("You asked")
   game.press("\tc")
-  expect game.screen.contains("before 1 of 7 peaks.")
+  expect game.screen().contains("before 1 of 7 peaks.")
 }
 
 test "an a that does nothing isn't counted" {
   game = Game(1, "sa{escape}{bare_keep}ccccccca{each("", "\t")}")
-  expect game.screen.contains("You arrive") and not game.screen.contains("You asked")
+  expect game.screen().contains("You arrive") and not game.screen().contains("You asked")
 }
 
 test "a new deal starts with nothing asked or followed" {

@@ -1,15 +1,14 @@
 // Plays random voyages by their keys, and reads each screen back against the plain model.
 import random
-import extra/term_ui as ui
 import extra/tui { Frame, Run }
 import ./app { App }
 import ./board { Spot }
+import ./game { Game, escape, squeezed }
 import ./model { Model }
 import ./palette
 import ./panel
 import ./rooms { Room, Supply, likes }
 import ./story
-import ./view
 import ./voyage { Move }
 
 // What the player takes the game to be, from the keys that they've pressed.
@@ -62,8 +61,6 @@ fn Player.previewed(self) -> Model {
   @after_key(if @is_warned { 'x' } else { 'd' }) else @after_key('s') else copy @model
 }
 
-const escape = '\x1b'
-
 fn Player.press(edit self, key: Char) {
   if @after_key(key) is some(next) {
     if key is 'c' | 'y' { @earlier.clear() } else { @earlier.push(@model) }
@@ -89,7 +86,7 @@ fn Player.press(edit self, key: Char) {
         and not @model.ahead.is_empty() {
       @carried = @chosen()
     }
-    (_, some(room)) if key == escape => {
+    (_, some(room)) if "{key}" == escape => {
       @cursor = @model.tiles[room].spot
       @carried = none
     }
@@ -126,8 +123,6 @@ fn Screen.tile(self, spot: Spot) -> (Text, Text) {
 }
 
 fn Screen.balloon_row(self) -> Int { @keep_row + @tile_height }
-
-fn squeezed(text: Str) -> Text { text.replace("\n", "").replace(" ", "") }
 
 fn Screen.has(self, words: Str) -> Bool { squeezed(@frame.text()).contains(squeezed(words)) }
 
@@ -362,33 +357,25 @@ fn expect_screen(screen: Screen, player: Player, app: App) {
 }
 
 // The game, its player, and the words of each move that stands, as they were before it was made.
-type Sitting { app: App, session: ui.Session, player: Player, previews: List<Text> = [] }
+type Sitting { game: Game, player: Player, previews: List<Text> = [] }
 
 fn Sitting.new(deal: u32, size: (Size, Size) = (80, 24)) -> Sitting {
-  app = App.new(deal)
-  model = Model(app.voyage.castle.tiles, app.voyage.route.mountains)
+  game = Game(deal, size: size)
+  model = Model(game.app.voyage.castle.tiles, game.app.voyage.route.mountains)
   player = Player { model, cursor: model.tiles[:ballroom].spot }
-  var sitting = Sitting { app, session: ui.Session.new(size), player }
+  var sitting = Sitting { game, player }
   sitting.look()
   sitting
 }
 
-fn Sitting.render(edit self) -> Frame {
-  @session.render((edit provider) => with ui.View = edit provider { view.show(edit @app) })
-}
-
 // Waits for what was dropped to fall out of sight, and then checks the whole screen.
 fn Sitting.look(edit self) {
-  var frame = @render()
-  if @app.fall is not none {
-    while @app.fall is not none { @app.keep_falling() }
-    frame = @render()
-  }
+  @game.press("")
 
   // The question changes only the row of keys.
-  screen = Screen(frame)
+  screen = Screen(@game.frame)
   expect screen.has("y yes, cross with no move") == @player.is_asked_to_cross
-  expect_screen(screen, Player { ..@player, is_asked_to_cross: false }, @app)
+  expect_screen(screen, Player { ..@player, is_asked_to_cross: false }, @game.app)
 }
 
 // Types the keys, and checks the screen before and after each that isn't an arrow.
@@ -396,7 +383,7 @@ fn Sitting.type_keys(edit self, keys: Str) {
   for key in keys.chars {
     if key is not 'h' | 'j' | 'k' | 'l' { @look() }
     if @player.move_for(key) is some(move) and @player.after_key(key) is not none {
-      @previews.push(words_for(@app, move))
+      @previews.push(words_for(@game.app, move))
     } else if key == 'z'
         and @player.carried is none
         and not @player.is_warned
@@ -406,7 +393,7 @@ fn Sitting.type_keys(edit self, keys: Str) {
     }
 
     @player.press(key)
-    @session.send_keys("{key}", uses_alt: false)
+    @game.send("{key}")
   }
 
   @look()
@@ -424,11 +411,13 @@ fn Sitting.tour(edit self) {
 
 // The log's page and the printed log tell the moves that stand, in the words of their previews.
 fn Sitting.expect_log(edit self) {
-  expect story.log_lines(@app.voyage).first_items(@previews.size).map(line => Text(line.trim()))
+  expect story.log_lines(@game.app.voyage)
+      .first_items(@previews.size)
+      .map(line => Text(line.trim()))
     == @previews
-  @session.resize((80, 6 * @previews.size + 24))
-  @session.send_keys(if @player.is_warned or @player.is_asked_to_cross { " \t" } else { "\t" })
-  page = squeezed(@render().text()).replace("▲", "")
+  @game.resize((80, 6 * @previews.size + 24))
+  @game.press(if @player.is_warned or @player.is_asked_to_cross { " \t" } else { "\t" })
+  page = squeezed(@game.screen()).replace("▲", "")
   expect page.contains(squeezed(@previews.join("")))
 }
 
@@ -444,7 +433,7 @@ fn Player.walk_to(self, room: Room) -> Text {
 
 // Mostly the keys of a move that's worth trying, and sometimes an undo or a few keys at random.
 fn Player.some_keys(self, edit rng: random.Rng) -> Text {
-  if @carried is not none { return "{escape}" }
+  if @carried is not none { return escape }
   match rng.below(10) {
     0 => "z".repeat(rng.between(1, 3))
     1 => rng.sample("hjkldxsuzcy{escape}".char_list(), 4).map(key => "{key}").join("")
@@ -489,7 +478,7 @@ test "the screens around an x that cuts rooms off show what the model has" {
 test "the screens around a crossing with no move show what the model has" {
   var sitting = Sitting(1)
   sitting.type_keys("ldjhdllkdjldhskhs" + "ccccyycdczcxc{escape}dzcydccc")
-  expect sitting.app.voyage.crossed == 6
+  expect sitting.game.app.voyage.crossed == 6
   sitting.expect_log()
 }
 
@@ -518,6 +507,6 @@ test "a castle that stays rich shows what the model has, on any square after eve
     sitting.tour()
   }
 
-  expect sitting.app.voyage.score() == 69
+  expect sitting.game.app.voyage.score() == 69
   sitting.expect_log()
 }

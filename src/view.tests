@@ -1,76 +1,60 @@
-// A Session runs the view with no terminal. These tests play deal 1, unless they name another.
 import random
+import ./game { Game, squeezed }
 import ./rooms
 import ./story
 
-// By default this waits until whatever was dropped has fallen out of sight.
-fn frame_after(keys: Str, size: (Size, Size) = (80, 24), beats: Size = 14, deal: u32 = 1) -> Frame {
-  var app = App.new(deal), session = ui.Session.new(size)
-  session.send_keys(keys, uses_alt: false)
+// The next mountain's card, and then the room under the cursor.
+fn Game.highlighted(self) -> List<Text> {
+  ui.highlighted_text(@frame).lines().map(line => Text(line))
+}
+
+// The row above the panel that has this name, once the view's own timer has beaten so many times.
+fn row_while_falling(deal: u32, keys: Str, name: Str, beats: Size) -> Int? {
+  var game = Game(deal)
+  game.send(keys)
+  game.draw()
   for _ in 0..beats {
-    _ = render(edit session, edit app)
-    session.advance(45ms)
+    game.session.advance(45ms)
+    game.draw()
   }
 
-  render(edit session, edit app)
-}
-
-fn render(edit session: ui.Session, edit app: App) -> Frame {
-  session.render((edit provider) => with ui.View = edit provider { show(edit app) })
-}
-
-// Returns the text on the screen after these keys are typed.
-fn screen_after(keys: Str) -> Text { frame_after(keys).text() }
-
-// The next mountain's card, and then the room under the cursor.
-fn highlighted_after(keys: Str) -> List<Text> {
-  ui.highlighted_text(frame_after(keys)).lines().map(line => Text(line))
+  expect (game.app.fall is none) == (beats >= 14)
+  game.screen().lines().first_items(17).find_where(line => line.contains(name))
 }
 
 test "the castle shows all thirty rooms" {
-  expect rooms.Room.all.all(room => screen_after("").contains(room.title))
+  expect rooms.Room.all.all(room => Game(1).screen().contains(room.title))
 }
 
 test "the cursor starts on the ballroom, and d throws it overboard" {
-  expect highlighted_after("") == ["Molehill", "148t  ◄20►", "Ballroom", "18t* 17♥"]
-  expect not screen_after("d").contains("█Ballroom")
-  expect screen_after("dd").contains("There's no room there.")
+  expect Game(1).highlighted() == ["Molehill", "148t  ◄20►", "Ballroom", "18t* 17♥"]
+  expect not Game(1, "d").screen().contains("█Ballroom")
+  expect Game(1, "dd").screen().contains("There's no room there.")
 }
 
 test "a dropped room falls out of sight" {
-  rows = [0, 4, 6, 14].map(beats => {
-    frame_after("d", beats: beats)
-      .text()
-      .lines()
-      .first_items(17)
-      .find_where(line => line.contains("Ballroom"))
-  })
-
+  rows = [0, 4, 6, 14].map(beats => row_while_falling(1, "d", "Ballroom", beats))
   expect rows == [some(10), some(12), some(14), none]
 }
 
 test "arrows and hjkl move the cursor, which stops at the edges" {
-  expect screen_after("\x1b[A\x1b[C\x1b[Cd") == screen_after("klld")
-  expect screen_after("\x1b[B\x1b[Dd") == screen_after("jhd")
-  expect highlighted_after("hhhhhhhhhjjjjjllll")[2] == "Keep"
-}
-
-// The screen's words, however they're wrapped.
-fn words_after(keys: Str, deal: u32 = 1) -> Text {
-  frame_after(keys, deal: deal).text().replace("\n", " ").words().list().join(" ")
+  expect Game(1, "\x1b[A\x1b[C\x1b[Cd").screen() == Game(1, "klld").screen()
+  expect Game(1, "\x1b[B\x1b[Dd").screen() == Game(1, "jhd").screen()
+  expect Game(1, "hhhhhhhhhjjjjjllll").highlighted()[2] == "Keep"
 }
 
 test "the chosen room says what it needs, where that comes from and what it likes" {
-  expect words_after("").contains("Needs ϟ power (Dynamo) and ♣ food (Kitchen).")
-  expect words_after("").contains("+2♥ beside: Music, Stairs, Gallery ✓, Cellar.")
-  expect words_after("l").contains("Sends ϟ power 4 steps.")
-  expect words_after("ldh").contains("Needs ϟ power (has none)")
+  expect Game(1).words().contains("Needs ϟ power (Dynamo) and ♣ food (Kitchen).")
+  expect Game(1).words().contains("+2♥ beside: Music, Stairs, Gallery ✓, Cellar.")
+  expect Game(1, "l").words().contains("Sends ϟ power 4 steps.")
+  expect Game(1, "ldh").words().contains("Needs ϟ power (has none)")
 }
 
 test "a stopped room ticks no neighbor" {
-  expect words_after("hjjd ljj", deal: 2)
+  expect Game(2, "hjjd ljj")
+    .words()
     .contains("+2♥ beside: Study, Hearth. x drops the stopped rooms.")
-  expect words_after("hjjd ljj z", deal: 2).contains("+2♥ beside: Study, Hearth ✓.")
+  expect Game(2, "hjjd ljj z").words().contains("+2♥ beside: Study, Hearth ✓.")
 }
 
 test "a drop is previewed on the tiles and in words, which the log then repeats" {
@@ -78,24 +62,26 @@ test "a drop is previewed on the tiles and in words, which the log then repeats"
     + "No water: Boiler, Baths. No heat: Dynamo, Kitchen, Parlour, Bedroom. "
     + "No power: Crane, Joinery, Ballroom, Gallery, Library, Study. No food: Dining, Nursery."
 
-  expect words_after("hhh").contains("d {losses}")
-  expect screen_after("hhh").count("▼ falls") == 3 and screen_after("hhh").count("✗ stops") == 14
-  expect screen_after("h").contains("17→15♥")
-  expect words_after("hhhd").contains("Log: {losses}")
+  expect Game(1, "hhh").words().contains("d {losses}")
+  expect Game(1, "hhh").screen().count("▼ falls") == 3
+    and Game(1, "hhh").screen().count("✗ stops") == 14
+  expect Game(1, "h").screen().contains("17→15♥")
+  expect Game(1, "hhhd").words().contains("Log: {losses}")
 }
 
 test "the load, the lean and the comfort are shown, with what the drop would make of them" {
-  words = words_after("h")
+  words = Game(1, "h").words()
   expect words.contains("Load 166t → 160t") and words.contains("max 148t, 18t over")
   expect words.contains("Lean ◄9 → 3►") and words.contains("calm: ◄20 to 20►")
   expect words.contains("Comfort 128♥ → 120♥")
-  expect words_after("hhh").contains("Lean ◄9 → 75►!")
+  expect Game(1, "hhh").words().contains("Lean ◄9 → 75►!")
 }
 
 test "c crosses once the castle is light enough" {
-  expect screen_after("c").contains("too heavy") and not screen_after("").contains("cross now!")
-  expect screen_after("d").contains("cross now!")
-  expect screen_after("dc").contains("✓ crossed") and highlighted_after("dc")[0] == "Tea Cosy"
+  expect Game(1, "c").screen().contains("too heavy") and not Game(1).screen().contains("cross now!")
+  expect Game(1, "d").screen().contains("cross now!")
+  expect Game(1, "dc").screen().contains("✓ crossed")
+    and Game(1, "dc").highlighted()[0] == "Tea Cosy"
 }
 
 // Picks up the Pump, from halfway up the left tower, and carries it to the square on its right.
@@ -103,44 +89,45 @@ const carry_pump = "hhhksl"
 
 test "a shift is previewed as it's carried, and made with s, Enter or Space" {
   losses = "Shift the Pump 1 right: -10t, -95♥. Cut off: Mill, Music. No water: Boiler, Baths."
-  expect words_after(carry_pump).contains("s {losses}")
-  expect screen_after(carry_pump).contains("1 shift, 2 uses left")
+  expect Game(1, carry_pump).words().contains("s {losses}")
+  expect Game(1, carry_pump).screen().contains("1 shift, 2 uses left")
 
   // The Pump has then stopped, and its description leaves no space for so long a log line.
   put_down = carry_pump + each("s", "\r", " ")
-  expect words_after(put_down).contains("3 steps. x drops the stopped rooms. d Throw the Pump")
-  done = words_after("{put_down}k")
+  expect Game(1, put_down).words().contains("3 steps. x drops the stopped rooms. d Throw the Pump")
+  done = Game(1, "{put_down}k").words()
   expect done.contains("Log: {losses}") and done.contains("0 shifts, 2 uses left")
 }
 
 test "a shift says where it goes, in the preview and in the log" {
   words = "Shift the Ballroom 2 left and 1 up: -2♥. Less comfort: Ballroom."
-  expect words_after("shhk").contains("s {words}")
-  expect words_after("shhks").contains("Log: {words}")
-  expect words_after("llkkshhhs").contains("Log: Shift the Cellar 3 left.")
+  expect Game(1, "shhk").words().contains("s {words}")
+  expect Game(1, "shhks").words().contains("Log: {words}")
+  expect Game(1, "llkkshhhs").words().contains("Log: Shift the Cellar 3 left.")
 }
 
 test "Esc puts a carried room back, and other keys don't act on the castle meanwhile" {
-  expect screen_after("{carry_pump}dc\x1b") == screen_after("hhhk")
+  expect Game(1, "{carry_pump}dc\x1b").screen() == Game(1, "hhhk").screen()
 }
 
 test "a shift that can't be made says why" {
-  expect screen_after("{carry_pump}ks").contains("Nothing would hold it up there.")
-  expect screen_after("{carry_pump}ls").contains("That square is taken.")
-  expect screen_after("{carry_pump}ss").contains("You have no shifts left")
-  expect screen_after("jls").contains("The keep holds the balloon")
+  expect Game(1, "{carry_pump}ks").screen().contains("Nothing would hold it up there.")
+  expect Game(1, "{carry_pump}ls").screen().contains("That square is taken.")
+  expect Game(1, "{carry_pump}ss").screen().contains("You have no shifts left")
+  expect Game(1, "jls").screen().contains("The keep holds the balloon")
 }
 
 test "u uses a starred room, as it was offered" {
   ball = "Hold a ball in the Ballroom: +4♥. More comfort: Gallery, Baths."
-  expect words_after("").contains("u {ball}")
-  expect words_after("u").contains("Log: {ball}") and words_after("u").contains("1 use left")
-  expect highlighted_after("u")[3] == "18t✓ 17♥"
-  expect screen_after("uu").contains("That room has been used")
+  expect Game(1).words().contains("u {ball}")
+  expect Game(1, "u").words().contains("Log: {ball}")
+    and Game(1, "u").words().contains("1 use left")
+  expect Game(1, "u").highlighted()[3] == "18t✓ 17♥"
+  expect Game(1, "uu").screen().contains("That room has been used")
 }
 
 test "a long drop preview leaves the use's preview on the screen" {
-  words = words_after("", deal: 80)
+  words = Game(80).words()
   expect words.contains("u Hold a ball in the Ballroom: +4♥. More comfort: Cellar, Baths. d Throw")
   expect words.contains("No food: Nursery.") and words.contains("q quit")
 }
@@ -149,37 +136,37 @@ test "a long drop preview leaves the use's preview on the screen" {
 const crowd_the_panel = "kkujjhh"
 
 test "a refusal beside six rows of previews takes the keys' row, until the cursor moves" {
-  previews = words_after(crowd_the_panel, deal: 363).cut_text("u Put on a play").1 else ""
+  previews = Game(363, crowd_the_panel).words().cut_text("u Put on a play").1 else ""
   (told, keys) = previews.cut_text(" d drop ")
   expect told.contains("Its help is lost: Boiler.") and keys is not none
 
-  refused = words_after("{crowd_the_panel}c", deal: 363)
+  refused = Game(363, "{crowd_the_panel}c").words()
   expect refused.ends_with("{told} The castle is too heavy to clear this peak.")
-  expect words_after("{crowd_the_panel}cl", deal: 363).ends_with("q quit")
+  expect Game(363, "{crowd_the_panel}cl").words().ends_with("q quit")
 }
 
 test "a crowded panel doesn't hide the question about abandoning the voyage" {
-  words = words_after("{crowd_the_panel}cq", deal: 363)
+  words = Game(363, "{crowd_the_panel}cq").words()
   expect words.ends_with("Orchard. y yes, abandon this voyage any other key sail on")
 }
 
 test "lift raises the limit, and a drop that would cost it says so" {
-  expect screen_after("khuh").contains("max 156t, 10t over")
-  expect screen_after("khu").contains("max 156→148t, 10t over")
-  expect words_after("khuhh").contains("Its help is lost: Boiler.")
-  expect screen_after("khuhhd").contains("max 148t")
+  expect Game(1, "khuh").screen().contains("max 156t, 10t over")
+  expect Game(1, "khu").screen().contains("max 156→148t, 10t over")
+  expect Game(1, "khuhh").words().contains("Its help is lost: Boiler.")
+  expect Game(1, "khuhhd").screen().contains("max 148t")
 }
 
 test "a drop that loses lift doesn't look light enough by that lift" {
   // This stokes the Boiler, drops the Parlour and goes back to the Boiler.
   keys = "khujjdkk"
-  expect screen_after("{keys}d").contains("max 148t, 7t over")
-  expect screen_after(keys).contains("Load 162t → 155t")
-  expect screen_after(keys).contains("max 156→148t, 6t over")
+  expect Game(1, "{keys}d").screen().contains("max 148t, 7t over")
+  expect Game(1, keys).screen().contains("Load 162t → 155t")
+  expect Game(1, keys).screen().contains("max 156→148t, 6t over")
 }
 
 test "a drop that loses the Ballast's help isn't marked as safe by that help" {
-  screen = screen_after("hhhkkkdlljjdllllllku")
+  screen = Game(1, "hhhkkkdlljjdllllllku").screen()
   expect screen.contains("calm: ◄35 to 35►") and screen.contains("Lean 21► → ◄27!")
   expect screen.contains("█○·────────────┼──────●─────··█")
 }
@@ -187,24 +174,16 @@ test "a drop that loses the Ballast's help isn't marked as safe by that help" {
 test "a use that would unbalance the castle says so first" {
   // This drops the Ballroom and the Larder, and goes to the Joinery.
   keys = "dlllllkkkdjjj"
-  expect screen_after(keys).contains("cross now!")
-  expect screen_after("{keys}uc").contains("leans too far")
-  expect words_after(keys).contains("around the Joinery: -2t. Lean ◄15 → ◄22! d Throw")
+  expect Game(1, keys).screen().contains("cross now!")
+  expect Game(1, "{keys}uc").screen().contains("leans too far")
+  expect Game(1, keys).words().contains("around the Joinery: -2t. Lean ◄15 → ◄22! d Throw")
 }
 
 test "z takes back a drop, a shift or a use, but not a crossing" {
-  expect screen_after("udzz") == screen_after("")
-  expect screen_after("{carry_pump}sz") == screen_after("hhhkl")
-  expect screen_after("dcz").contains("nothing to undo")
-    and highlighted_after("dcz")[0] == "Tea Cosy"
-}
-
-// The game after these keys.
-fn app_after(keys: Str, deal: u32) -> App {
-  var app = App.new(deal), session = ui.Session.new((80, 24))
-  session.send_keys(keys, uses_alt: false)
-  _ = render(edit session, edit app)
-  app
+  expect Game(1, "udzz").screen() == Game(1).screen()
+  expect Game(1, "{carry_pump}sz").screen() == Game(1, "hhhkl").screen()
+  expect Game(1, "dcz").screen().contains("nothing to undo")
+    and Game(1, "dcz").highlighted()[0] == "Tea Cosy"
 }
 
 fn totals(app: App) -> (Int, Int, Int) {
@@ -214,13 +193,14 @@ fn totals(app: App) -> (Int, Int, Int) {
 const throw_stopped = "Throw the stopped rooms overboard:"
 
 test "x drops every stopped room in one move, and z takes it back" {
-  expect words_after("hjjdx", deal: 2)
+  expect Game(2, "hjjdx")
+    .words()
     .contains("Log: {throw_stopped} -16t. Gone: Joinery, Library, Study. d drop")
-  (before, after) = (app_after("hjjd", 2), app_after("hjjdx", 2))
+  (before, after) = (Game(2, "hjjd").app, Game(2, "hjjdx").app)
   expect totals(after) == (144, 115, 53) and after.cursor == before.cursor
   expect (after.voyage.shifts_left, after.voyage.uses_left()) == (1, 2)
 
-  undone = app_after("hjjdxz", 2)
+  undone = Game(2, "hjjdxz").app
   expect undone.voyage == before.voyage and totals(undone) == (160, 115, 10)
   expect undone.voyage.castle.stopped() == [:joinery, :library, :study]
   expect undone.voyage.log.map(entry => entry.move) == [:drop(:mill)]
@@ -229,65 +209,60 @@ test "x drops every stopped room in one move, and z takes it back" {
 test "the stopped rooms are seen to fall" {
   // They drift outwards, which takes a first letter off the screen's edge.
   for name in ["oinery", "ibrary", "tudy"] {
-    rows = [0, 4, 14].map(beats => {
-      frame_after("hjjdx", beats: beats, deal: 2)
-        .text()
-        .lines()
-        .first_items(17)
-        .find_where(line => line.contains(name))
-    })
-
+    rows = [0, 4, 14].map(beats => row_while_falling(2, "hjjdx", name, beats))
     expect rows[0] is some(row) and rows[1..] == [some(row + 2), none]
   }
 }
 
 test "x is refused if no room has stopped" {
-  expect words_after("hhhhdx", deal: 3)
+  expect Game(3, "hhhhdx")
+    .words()
     .contains("Log: {throw_stopped} -18t. Gone: Dynamo, Crane, Joinery, Parlour.")
-  expect totals(app_after("hhhhdx", 3)) == (143, 124, 81)
-  expect words_after("hhhhdxx", deal: 3).contains("No room has stopped.")
-  expect app_after("hhhhdxx", 3).voyage == app_after("hhhhdx", 3).voyage
+  expect totals(Game(3, "hhhhdx").app) == (143, 124, 81)
+  expect Game(3, "hhhhdxx").words().contains("No room has stopped.")
+  expect Game(3, "hhhhdxx").app.voyage == Game(3, "hhhhdx").app.voyage
 }
 
 test "x leaves the rooms that a previewed drop would stop" {
-  expect words_after("hhhx").contains("No room has stopped.")
-  expect words_after("hhhx").contains("Load 166t")
-    and words_after("hhhxz").contains("nothing to undo")
+  expect Game(1, "hhhx").words().contains("No room has stopped.")
+  expect Game(1, "hhhx").words().contains("Load 166t")
+    and Game(1, "hhhxz").words().contains("nothing to undo")
 }
 
 test "x leaves a room that a shift has started again" {
   keys = "hjjdhjskksx"
-  expect words_after(keys, deal: 2).contains("Log: {throw_stopped} -13t. Gone: Joinery, Library.")
-  expect totals(app_after(keys, 2)) == (147, 118, 41)
-  expect words_after(keys, deal: 2).contains("0 shifts, 2 uses left")
+  expect Game(2, keys).words().contains("Log: {throw_stopped} -13t. Gone: Joinery, Library.")
+  expect totals(Game(2, keys).app) == (147, 118, 41)
+  expect Game(2, keys).words().contains("0 shifts, 2 uses left")
 }
 
 test "x can unbalance the castle" {
-  expect words_after("lljdxc", deal: 2).contains("leans too far")
-  (weight, _, lean) = totals(app_after("lljdx", 2))
+  expect Game(2, "lljdxc").words().contains("leans too far")
+  (weight, _, lean) = totals(Game(2, "lljdx").app)
   expect (weight, lean) == (142, -21)
 }
 
 test "a stopped room's description and the rules name x" {
-  expect words_after("jjjdk", deal: 2).contains("x drops the stopped rooms. d Throw the Parlour")
-  expect not words_after("jjjdkk", deal: 2).contains("x drops")
-  expect words_after("?").contains("x throws all the stopped rooms overboard")
+  expect Game(2, "jjjdk").words().contains("x drops the stopped rooms. d Throw the Parlour")
+  expect not Game(2, "jjjdkk").words().contains("x drops")
+  expect Game(1, "?").words().contains("x throws all the stopped rooms overboard")
 }
 
 test "a carried room's description doesn't name x" {
   parlour = "Parlour. Needs ▲ heat (has none). +2♥ beside: Tearoom."
-  expect words_after("jjjd k s", deal: 2).contains("{parlour} Carry it")
-  expect words_after("jjjd k s\x1b", deal: 2).contains("{parlour} x drops the stopped rooms.")
+  expect Game(2, "jjjd k s").words().contains("{parlour} Carry it")
+  expect Game(2, "jjjd k s\x1b").words().contains("{parlour} x drops the stopped rooms.")
 }
 
 test "x does nothing while a room is carried, or after arrival" {
-  expect frame_after("jjjdksx", deal: 2).text() == frame_after("jjjdks", deal: 2).text()
-  expect words_after("jjjdksx\x1b", deal: 2).contains("Load 161t")
-  expect words_after("jjjdksx\x1bx", deal: 2).contains("Log: {throw_stopped} -4t. Gone: Parlour.")
+  expect Game(2, "jjjdksx").screen() == Game(2, "jjjdks").screen()
+  expect Game(2, "jjjdksx\x1b").words().contains("Load 161t")
+  expect Game(2, "jjjdksx\x1bx").words().contains("Log: {throw_stopped} -4t. Gone: Parlour.")
 
   // The second arrives with the Aviary stopped.
   keys = each("{bare_keep}ccccccc", "ldjhdllkdjldhskhsc{"cy".repeat(6)}")
-  expect screen_after(keys).contains("You arrive") and screen_after("{keys}x") == screen_after(keys)
+  expect Game(1, keys).screen().contains("You arrive")
+    and Game(1, "{keys}x").screen() == Game(1, keys).screen()
 }
 
 test "an x that would cut off working rooms is previewed first, and the log repeats that" {
@@ -297,27 +272,26 @@ test "an x that would cut off working rooms is previewed first, and the log repe
     + "No water: Boiler, Garden, Kitchen, Tearoom, Baths, Orchard. No heat: Bedroom. "
     + "No food: Nursery, Aviary."
 
-  warned = words_after("ldx")
+  warned = Game(1, "ldx").words()
   expect warned.contains("Press x again to lose those too. x {losses}")
   expect warned.contains("Load 162t → 65t") and warned.ends_with("any other key keep them")
-  expect app_after("ldx", 1).voyage == app_after("ld", 1).voyage
-  expect words_after("ldxx").contains("Log: {losses}")
-  expect screen_after("ldxxz") == screen_after("ld")
+  expect Game(1, "ldx").app.voyage == Game(1, "ld").app.voyage
+  expect Game(1, "ldxx").words().contains("Log: {losses}")
+  expect Game(1, "ldxxz").screen() == Game(1, "ld").screen()
 }
 
 test "any key but x only closes its warning" (key: Key, mods: tui.Mods) {
   if key is :char('x') and mods is :plain { return }
-  var app = app_after("ldhx", 1), session = ui.Session.new((80, 24))
-  while app.fall is not none { app.keep_falling() }
-  session.send_event(:key(key, mods))
-  expect render(edit session, edit app).text() == screen_after("ldh")
+  var game = Game(1, "ldhx")
+  game.press_key(key, mods)
+  expect game.screen() == Game(1, "ldh").screen()
 }
 
 // Drops the three rooms that touch the keep, and so everything else.
 const bare_keep = "jdkldjld"
 
 test "the score is shown on arrival" {
-  words = words_after("{bare_keep}ccccccc")
+  words = Game(1, "{bare_keep}ccccccc").words()
   expect words.contains("You arrive with 2 comfort.")
   expect words.contains("Your dearest sacrifice was for Molehill. Throw the Aviary overboard")
 }
@@ -326,18 +300,17 @@ test "the score is shown on arrival" {
 const suit_two_peaks = "hhkkd lljju ksllljjjs hhhu d hhkd jd lllkd "
 
 fn last_logged(keys: Str, deal: u32) -> Text? {
-  copy story.log_lines(app_after(keys, deal).voyage).last()
+  copy story.log_lines(Game(deal, keys).app.voyage).last()
 }
 
 fn asks_to_cross(keys: Str, deal: u32) -> Bool {
-  frame_after(keys, deal: deal).text().lines()[23].trim()
-    == "y yes, cross with no move  any other key stay"
+  Game(deal, keys).screen().lines()[23].trim() == "y yes, cross with no move  any other key stay"
 }
 
 test "a doubled c crosses only one peak, and y then crosses the next" {
   expect last_logged("{suit_two_peaks}cc", 22) == "Over Molehill: 129t and 127♥ aboard."
   expect asks_to_cross("{suit_two_peaks}cc", 22) and not asks_to_cross("{suit_two_peaks}ccc", 22)
-  expect words_after("{suit_two_peaks}ccc", deal: 22).contains("1 shift, 2 uses left")
+  expect Game(22, "{suit_two_peaks}ccc").words().contains("1 shift, 2 uses left")
   expect last_logged("{suit_two_peaks}ccccy", 22) == "Over Old Nob: 129t and 127♥ aboard."
 }
 
@@ -347,62 +320,63 @@ test "c asks nothing after a move, unless that was undone" {
 }
 
 test "c asks nothing if it's refused, or for the bare keep" {
-  expect screen_after("dcc").contains("The castle is too heavy to clear this peak.")
+  expect Game(1, "dcc").screen().contains("The castle is too heavy to clear this peak.")
   expect not asks_to_cross("dcc", 1)
-  expect screen_after("ld hjd lld ccccccc").contains("You arrive with 2 comfort.")
+  expect Game(1, "ld hjd lld ccccccc").screen().contains("You arrive with 2 comfort.")
 }
 
 test "any key but y only closes the question about crossing" (key: Key, mods: tui.Mods) {
   set_time_limit(120s)
   if key is :char('y') and mods is :plain { return }
-  var app = app_after("{suit_two_peaks}chk", 22), session = ui.Session.new((80, 24))
-  before = render(edit session, edit app).text()
-  session.send_keys("c")
-  session.send_event(:key(key, mods))
-  expect render(edit session, edit app).text() == before
+  var game = Game(22, "{suit_two_peaks}chk")
+  before = game.screen()
+  game.send("c")
+  game.press_key(key, mods)
+  expect game.screen() == before
 }
 
 test "Tab shows the log, and no move can be made from there" {
-  log = words_after("dc\t")
+  log = Game(1, "dc\t").words()
   expect log.contains("Throw the Ballroom overboard: -18t, -17♥.")
   expect log.contains("▲ Over Molehill: 148t and 111♥ aboard.")
-  expect screen_after("\td\t") == screen_after("")
+  expect Game(1, "\td\t").screen() == Game(1).screen()
 }
 
 test "a long log opens at its end, and scrolls back" {
   // This drops every room, one at a time from the top.
   keys = "kkkkhhhh" + "{"dl".repeat(9)}hhhhhhhhj".repeat(5) + "ccccccc\t"
-  expect screen_after(keys).contains("Over Sky Spike") and screen_after(keys).contains("You arrive")
-  expect not screen_after(keys).contains("Throw the Music")
-  expect screen_after(keys + "k".repeat(40)).contains("Throw the Music")
+  expect Game(1, keys).screen().contains("Over Sky Spike")
+    and Game(1, keys).screen().contains("You arrive")
+  expect not Game(1, keys).screen().contains("Throw the Music")
+  expect Game(1, keys + "k".repeat(40)).screen().contains("Throw the Music")
 }
 
 test "? shows the rules, which fit on one screen" {
-  expect words_after("?").contains("Cross all seven")
-    and words_after("?").contains("over the peak.")
-  expect screen_after("?\x1b") == screen_after("")
+  expect Game(1, "?").words().contains("Cross all seven")
+    and Game(1, "?").words().contains("over the peak.")
+  expect Game(1, "?\x1b").screen() == Game(1).screen()
 }
 
 test "n deals again, but asks first if that would abandon a voyage" {
-  expect not screen_after("n\t").contains("deal 1\n")
-  expect screen_after("dn").contains("abandon this voyage")
-  expect screen_after("dnd") == screen_after("d")
-  expect screen_after("dny").contains("Load 166t")
-  expect screen_after("{bare_keep}cccccccn").contains("Load 166t")
+  expect not Game(1, "n\t").screen().contains("deal 1\n")
+  expect Game(1, "dn").screen().contains("abandon this voyage")
+  expect Game(1, "dnd").screen() == Game(1, "d").screen()
+  expect Game(1, "dny").screen().contains("Load 166t")
+  expect Game(1, "{bare_keep}cccccccn").screen().contains("Load 166t")
 }
 
-test "Ctrl-X sails on, like any other key" { expect screen_after("dq\x18") == screen_after("d") }
+test "Ctrl-X sails on, like any other key" {
+  expect Game(1, "dq\x18").screen() == Game(1, "d").screen()
+}
 
 test "any key but y closes the question, and only Ctrl-C does more" (key: Key, mods: tui.Mods) {
   if key is :char('y') and mods is :plain { return }
-  var app = App.new(1), session = ui.Session.new((80, 24))
-  session.send_keys("u")
-  before = render(edit session, edit app).text()
-
-  session.send_keys(each("n", "q"))
-  session.send_event(:key(key, mods))
-  expect render(edit session, edit app).text() == before
-  expect session.has_quit() == (key is :char('c') and mods is :ctrl)
+  var game = Game(1, "u")
+  before = game.screen()
+  game.send(each("n", "q"))
+  game.press_key(key, mods)
+  expect game.screen() == before
+  expect game.session.has_quit() == (key is :char('c') and mods is :ctrl)
 }
 
 test "Alt with a letter leaves a page open, and a room carried" {
@@ -412,65 +386,54 @@ test "Alt with a letter leaves a page open, and a room carried" {
     ("shhk", 'd', "s", "Load 166t"),
   )
 
-  var app = app_after(keys, 1), session = ui.Session.new((80, 24))
-  session.send_keys("\x1b{letter}")
-  expect render(edit session, edit app).text() == screen_after(keys)
-  session.send_keys(rest, uses_alt: false)
-  expect render(edit session, edit app).text().contains(load) and app.voyage.crossed == 0
+  var game = Game(1, keys)
+  game.press_at_once("\x1b{letter}")
+  expect game.screen() == Game(1, keys).screen()
+  game.press(rest)
+  expect game.screen().contains(load) and game.app.voyage.crossed == 0
 }
 
 test "the whole game fits on any terminal that's large enough" {
-  text = frame_after("", (each(80, 133), each(24..45))).text()
+  text = Game(1, size: (each(80, 133), each(24..45))).screen()
   expect text.contains("Sky Spike") and text.contains("Larder") and text.contains("q quit")
 }
 
 test "a terminal that's too small says so, and takes no moves" {
-  var app = App.new(1), session = ui.Session.new(each((79, 24), (80, 23)))
-  session.send_keys("d")
-  frame = render(edit session, edit app)
-  expect frame.text().contains("Please enlarge") and app.voyage.log.is_empty()
+  game = Game(1, "d", size: each((79, 24), (80, 23)))
+  expect game.screen().contains("Please enlarge") and game.app.voyage.log.is_empty()
 }
 
 test "no key makes a move while the previews are covered, or a question is open" {
   cover = each("\t", "?", "a", "n", "q")
-  var app = App.new(1), session = ui.Session.new((80, 24))
 
   // After this drop, the cursor is on the Dynamo, and any of these keys would otherwise act.
-  session.send_keys("dl{cover}{each("d", "s", "u", "z", "c")}", uses_alt: false)
-  _ = render(edit session, edit app)
+  app = Game(1, "dl{cover}{each("d", "s", "u", "z", "c")}").app
   expect app.voyage.log.size == 1 and app.carried is none
 }
 
 test "x makes no move from a page or a question" {
-  expect app_after("hjjd{each("\t", "?", "a", "n", "q")}x", 2).voyage.log.size == 1
+  expect Game(2, "hjjd{each("\t", "?", "a", "n", "q")}x").app.voyage.log.size == 1
 }
 
 test "q quits at once on a terminal that's too small, even in the middle of a voyage" {
-  var app = App.new(1), session = ui.Session.new((80, 24))
-  session.send_keys("d")
-  _ = render(edit session, edit app)
-  session.resize((79, 24))
-  session.send_keys("q")
-  _ = render(edit session, edit app)
-  expect app.is_under_way() and session.has_quit()
+  var game = Game(1, "d")
+  game.resize((79, 24))
+  game.press("q")
+  expect game.app.is_under_way() and game.session.has_quit()
 }
-
-// Leaves out the spaces, since a line may break at other places too.
-fn squeezed(text: Str) -> Text { text.replace("\n", "").replace(" ", "") }
 
 test "whatever is typed, a drop or a shift logs just what was on the screen before it" (seed: u32) {
   set_time_limit(120s)
-  var app = App.new(seed), session = ui.Session.new((80, 24))
-  var rng = random.new(seed)
-  var screen = render(edit session, edit app).text()
+  var game = Game(seed), rng = random.new(seed)
   for _ in 0..60 {
-    logged = app.voyage.log.size
+    (logged, before) = (game.app.voyage.log.size, game.screen())
     key = rng.choice("hhjjkkllddssuzc".char_list()) else panic("there are keys")
-    session.send_keys("{key}")
-    before = replace(edit screen, render(edit session, edit app).text())
-    if app.voyage.log.size > logged and key is 'd' | 's' {
-      words = story.as_text(story.tell(app.voyage.log[logged]))
-      expect squeezed(before).contains(squeezed(words))
+
+    // This doesn't wait, so the preview has to be there even while rooms are falling.
+    game.send("{key}")
+    game.draw()
+    if game.app.voyage.log.get(logged) is some(entry) and key is 'd' | 's' {
+      expect squeezed(before).contains(squeezed(story.as_text(story.tell(entry))))
     }
   }
 }
