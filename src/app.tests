@@ -1,4 +1,4 @@
-import ./game { Game, escape }
+import ./game { Game, escape, suit_two_peaks }
 
 // Drops the rooms one at a time, which takes more steps than the navigator would.
 fn long_course(start: Voyage) -> Course {
@@ -32,7 +32,7 @@ test "a long course opens at its first step, and scrolls above its figures" {
 }
 
 test "the question about crossing keeps the following, unless it's answered with y" {
-  var game = Game(22, "hhkkd lljju ksllljjjs hhhu d hhkd jd lllkd c")
+  var game = Game(22, "{suit_two_peaks}c")
   game.app.course = Course.of(game.app.voyage, [:use(:ballroom), :cross])
   game.press("a\r")
   following = game.screen()

@@ -60,3 +60,21 @@ pub fn Game.words(self) -> Text { @screen().replace("\n", " ").words().list().jo
 
 // Leaves out the spaces, since a line may break at other places too.
 pub fn squeezed(text: Str) -> Text { text.replace("\n", "").replace(" ", "") }
+
+// In deal 1, this drops the three rooms that touch the keep, and so everything else.
+pub const bare_keep = "ldhjdlld"
+
+// In deal 1, this leaves the keep and the Aviary, which has stopped. That's light and level enough
+// for every peak, and yet isn't the bare keep, so c asks before each crossing but the first.
+pub const keep_and_aviary = "ldjhdllkdjldhskhs"
+
+// In deal 22, this leaves a rich castle that suits both of the first two peaks.
+pub const suit_two_peaks = "hhkkd lljju ksllljjjs hhhu d hhkd jd lllkd "
+
+test "the named keys leave what they say" {
+  expect Game(1, bare_keep).app.voyage.castle.tiles.keys() == [:keep]
+
+  castle = Game(1, keep_and_aviary).app.voyage.castle
+  expect castle.tiles.size == 2 and castle.stopped() == [:aviary]
+  expect Game(22, suit_two_peaks).app.voyage.after(:cross).allows(:cross)
+}

@@ -2,7 +2,7 @@
 import sockets { FakeSignals }
 import system { FakeEnv, FakeLog, FakeStdin, FakeStdout }
 import unix { FakeTerminal }
-import ./game { escape }
+import ./game { bare_keep, escape, keep_and_aviary }
 
 with Env = FakeEnv.new(),
   Log = FakeLog.new(),
@@ -53,7 +53,7 @@ test "the printed log ends with how often the navigator was asked, if at all" {
   )
 
   Env.arguments = ["1"]
-  for i, burst in "ldhjdlld{keys}q".words().list() { Stdin.after(1s * (i + 1), burst) }
+  for i, burst in "{bare_keep}{keys}q".words().list() { Stdin.after(1s * (i + 1), burst) }
   expect main() == 0
   expect Stdout.out.ends_with("You arrive with 2 comfort. It's a roof, at least.\n{record}")
 }
@@ -96,10 +96,10 @@ test "whatever is on the screen, Alt with any letter does just what an unused ke
     ("dla", ""),
     ("dla\r", ""),
     ("ushhk", ""),
-    ("ldhjdlldccccccc", ""),
+    ("{bare_keep}ccccccc", ""),
     ("dl", "q"),
     ("dl", "n"),
-    ("ldjhdllkdjldhskhsc", "c"),
+    ("{keep_and_aviary}c", "c"),
     ("ldh", "x"),
   )
 

@@ -1,7 +1,7 @@
 // Asks the navigator by the keys, and reads the answers off the screen.
 import random
 import ./cards { lean_mark }
-import ./game { Game, escape }
+import ./game { Game, bare_keep, escape, keep_and_aviary }
 import ./model { Model }
 import ./voyage { Move }
 
@@ -52,8 +52,6 @@ test "the page has the log's words, and the model's figures at the crossing" {
     expect game.steps()[i] == "{i + 1}. {story.log_lines(voyage)[voyage.log.size - 1].trim()}"
   }
 }
-
-const bare_keep = "ldhjdlld"
 
 test "the bare keep's course is just the crossing" {
   expect Game(1, "{bare_keep}a").steps() == ["1. Over Molehill: 10t and 2♥ aboard."]
@@ -297,8 +295,7 @@ test "x does nothing while a room is carried for the navigator" {
 }
 
 test "c asks nothing if it's the next step of a course that's being followed" {
-  // This leaves the keep and the Aviary, which has stopped.
-  keys = "ldjhdllkdjldhskhsca"
+  keys = "{keep_and_aviary}ca"
   expect Game(1, keys).steps() == ["1. Over Tea Cosy: 12t and 2♥ aboard."]
   expect Game(1, "{keys}\rc").app.voyage.crossed == 2
   expect Game(1, "{keys}\rcc").screen().contains("cross with no move")

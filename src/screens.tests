@@ -3,7 +3,7 @@ import random
 import extra/tui { Frame, Run }
 import ./app { App }
 import ./board { Spot }
-import ./game { Game, escape, squeezed }
+import ./game { Game, escape, keep_and_aviary, squeezed }
 import ./model { Model }
 import ./palette
 import ./panel
@@ -477,7 +477,7 @@ test "the screens around an x that cuts rooms off show what the model has" {
 
 test "the screens around a crossing with no move show what the model has" {
   var sitting = Sitting(1)
-  sitting.type_keys("ldjhdllkdjldhskhs" + "ccccyycdczcxc{escape}dzcydccc")
+  sitting.type_keys(keep_and_aviary + "ccccyycdczcxc{escape}dzcydccc")
   expect sitting.game.app.voyage.crossed == 6
   sitting.expect_log()
 }

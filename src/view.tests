@@ -1,5 +1,5 @@
 import random
-import ./game { Game, squeezed }
+import ./game { Game, bare_keep, keep_and_aviary, squeezed, suit_two_peaks }
 import ./rooms
 import ./story
 
@@ -260,7 +260,7 @@ test "x does nothing while a room is carried, or after arrival" {
   expect Game(2, "jjjdksx\x1bx").words().contains("Log: {throw_stopped} -4t. Gone: Parlour.")
 
   // The second arrives with the Aviary stopped.
-  keys = each("{bare_keep}ccccccc", "ldjhdllkdjldhskhsc{"cy".repeat(6)}")
+  keys = each("{bare_keep}ccccccc", "{keep_and_aviary}c{"cy".repeat(6)}")
   expect Game(1, keys).screen().contains("You arrive")
     and Game(1, "{keys}x").screen() == Game(1, keys).screen()
 }
@@ -287,17 +287,11 @@ test "any key but x only closes its warning" (key: Key, mods: tui.Mods) {
   expect game.screen() == Game(1, "ldh").screen()
 }
 
-// Drops the three rooms that touch the keep, and so everything else.
-const bare_keep = "jdkldjld"
-
 test "the score is shown on arrival" {
   words = Game(1, "{bare_keep}ccccccc").words()
   expect words.contains("You arrive with 2 comfort.")
   expect words.contains("Your dearest sacrifice was for Molehill. Throw the Aviary overboard")
 }
-
-// In deal 22, this leaves a castle that suits both of the first two peaks.
-const suit_two_peaks = "hhkkd lljju ksllljjjs hhhu d hhkd jd lllkd "
 
 fn last_logged(keys: Str, deal: u32) -> Text? {
   copy story.log_lines(Game(deal, keys).app.voyage).last()
@@ -322,7 +316,7 @@ test "c asks nothing after a move, unless that was undone" {
 test "c asks nothing if it's refused, or for the bare keep" {
   expect Game(1, "dcc").screen().contains("The castle is too heavy to clear this peak.")
   expect not asks_to_cross("dcc", 1)
-  expect Game(1, "ld hjd lld ccccccc").screen().contains("You arrive with 2 comfort.")
+  expect Game(1, "{bare_keep}ccccccc").screen().contains("You arrive with 2 comfort.")
 }
 
 test "any key but y only closes the question about crossing" (key: Key, mods: tui.Mods) {
