@@ -1,7 +1,7 @@
 import random
-import ./castle { Castle }
 import ./model { Model }
-import ./mountains { Limit, Route, Weather }
+import ./mountains { Route, Weather }
+import ./trips { trip }
 
 fn followed(take voyage: Voyage) -> Voyage {
   for move in way_over(voyage) { voyage = voyage.after(move) }
@@ -31,11 +31,6 @@ test "it scores at least 30 on deals 1 to 20 after the dearest drop that leaves 
   good = dropped.filter(voyage => voyage.castle.comfort() >= 60)
   poorest = good.min_by(voyage => voyage.castle.comfort()) else panic("some drops are cheap")
   expect score_by_following(poorest) >= 30
-}
-
-fn trip(plan: [Str], limits: [Limit]) -> Voyage {
-  cards = limits.map(limit => Mountain { name: "Peak", limit, weather: :calm })
-  Voyage(Route.of(cards) else panic("the limits rise"), Castle.from_plan(plan))
 }
 
 test "a castle with nothing to gain just crosses" {

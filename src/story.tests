@@ -1,18 +1,11 @@
 import random
 import ./board { Spot }
-import ./castle { Castle }
 import ./model { Model }
-import ./mountains { Mountain, Route }
 import ./voyage { Move }
-
-fn hop(plan: [Str]) -> Voyage {
-  route =
-    Route.of([Mountain { name: "Molehill", limit: 50, weather: :calm }]) else panic("no route")
-  Voyage(route, Castle.from_plan(plan))
-}
+import ./trips { trip }
 
 test "the log tells what a sacrifice brought down with it" {
-  voyage = hop([
+  voyage = trip([
     "lookout .     .       .      .",
     "cistern .     .       .      .",
     "stairs  baths bedroom hearth .",
@@ -23,20 +16,20 @@ test "the log tells what a sacrifice brought down with it" {
     "  Find an updraft from the Lookout: 3t of lift for this peak.",
     "  Throw the Stairs overboard: -11t, -15♥. Cut off: Cistern, Lookout. No water: Baths. "
       + "Its help is lost: Lookout. Less comfort: Bedroom.",
-    "Over Molehill: 28t and 10♥ aboard.",
+    "Over Peak 1: 28t and 10♥ aboard.",
     "You arrive with 10 comfort. It's a roof, at least.",
   ]
 }
 
 test "a chain of stoppages names what each room lacks" {
-  voyage = hop(["cistern . . . .", "stairs boiler keep dynamo library"]).after(:drop(:cistern))
+  voyage = trip(["cistern . . . .", "stairs boiler keep dynamo library"]).after(:drop(:cistern))
   expect log_lines(voyage) == [
     "  Throw the Cistern overboard: -8t, -8♥. No water: Boiler. No heat: Dynamo. No power: Library.",
   ]
 }
 
 test "the stopped rooms are all gone, even one that another held up, and the rest are cut off" {
-  voyage = hop(["lookout mill . . .", "bedroom parlour keep study ."]).after(:use(:lookout))
+  voyage = trip(["lookout mill . . .", "bedroom parlour keep study ."]).after(:use(:lookout))
   expect log_lines(voyage.after(:drop_stopped).after(:drop_stopped))[1..] == [
     "  Throw the stopped rooms overboard: -17t, -4♥. Gone: Parlour, Bedroom. "
       + "Cut off: Mill, Lookout. No power: Study. Its help is lost: Lookout.",
@@ -45,7 +38,7 @@ test "the stopped rooms are all gone, even one that another held up, and the res
 }
 
 test "gains are told too" {
-  voyage = hop(["mill . . . .", "stairs cellar keep study library"])
+  voyage = trip(["mill . . . .", "stairs cellar keep study library"])
   expect log_lines(voyage.after(:shift(:mill, Spot { column: 4, row: 3 })))
     == ["  Shift the Mill 2 right: +15♥. Working again: Library, Study."]
 }
@@ -54,7 +47,7 @@ test "a shift gives its columns and then its rows, and leaves out a zero" {
   (column, row, way) =
     each((3, 3, "1 left"), (5, 2, "1 right and 1 up"), (2, 4, "2 left and 1 down"))
 
-  voyage = hop([". stairs mill", "larder keep ballast"])
+  voyage = trip([". stairs mill", "larder keep ballast"])
   expect log_lines(voyage.after(:shift(:stairs, Spot { column, row })))
     == ["  Shift the Stairs {way}."]
 }
@@ -168,7 +161,7 @@ test "a rank begins at its score" {
 }
 
 test "the dearest sacrifice is the one that cost most comfort" {
-  voyage = hop(["stairs keep cellar"]).after(:drop(:stairs))
+  voyage = trip(["stairs keep cellar"]).after(:drop(:stairs))
   expect dearest_sacrifice(voyage) is none
   expect dearest_sacrifice(voyage.after(:drop(:cellar)).after(:cross))?.move == :drop(:cellar)
 }

@@ -1,41 +1,34 @@
 import ./board
 import ./model { Model }
-import ./mountains { Limit, Weather }
+import ./trips { trip }
 
 fn at(column: board.Column, row: board.Row) -> Spot { Spot { column, row } }
 
-// The castle weighs 27 tons, and leans 2 to the left.
-fn short_trip(limit: Limit, weather: Weather) -> Voyage {
-  route = Route.of([
-    Mountain { name: "First", limit, weather },
-    Mountain { name: "Second", limit: 20, weather: :calm },
-  ])
-
-  castle = Castle.from_plan([". study .", "library keep mill"])
-  Voyage(route else panic("the limit is too low"), castle)
-}
+// This castle weighs 27 tons, and leans 2 to the left.
+const small_castle: [Str] = [". study .", "library keep mill"]
 
 test "a castle crosses at the limit, and not a ton over" {
-  expect short_trip(27, :calm).after(:cross).crossed == 1
-  expect short_trip(26, :calm).after(:cross) fails :too_heavy
+  expect trip(small_castle, [27, 20]).after(:cross).crossed == 1
+  expect trip(small_castle, [26, 20]).after(:cross) fails :too_heavy
 }
 
 test "a castle has to lean the way that the weather allows" {
-  expect short_trip(30, :west_wind).after(:cross).crossed == 1
-  expect short_trip(30, :east_wind).after(:cross) fails :lopsided
-  expect short_trip(30, :east_wind).after(:shift(:study, at(5, 3))).after(:cross).crossed == 1
-  expect short_trip(30, :gorge).after(:drop(:mill)).after(:cross) fails :lopsided
+  expect trip(small_castle, [30, 20], :west_wind).after(:cross).crossed == 1
+  against_the_wind = trip(small_castle, [30, 20], :east_wind)
+  expect against_the_wind.after(:cross) fails :lopsided
+  expect against_the_wind.after(:shift(:study, at(5, 3))).after(:cross).crossed == 1
+  expect trip(small_castle, [30, 20], :gorge).after(:drop(:mill)).after(:cross) fails :lopsided
 }
 
 test "there's one shift before each peak, and it can't be saved up" {
-  shifted = short_trip(30, :calm).after(:shift(:study, at(5, 3)))
+  shifted = trip(small_castle, [30, 20]).after(:shift(:study, at(5, 3)))
   expect shifted.after(:shift(:study, at(4, 3))) fails :no_shifts
   expect shifted.after(:cross).shifts_left == 1
-  expect short_trip(30, :calm).after(:cross).shifts_left == 1
+  expect trip(small_castle, [30, 20]).after(:cross).shifts_left == 1
 }
 
 test "the score is the comfort that arrives, and then nothing more can be done" {
-  nearly = short_trip(30, :calm).after(:cross).after(:drop(:library))
+  nearly = trip(small_castle, [30, 20]).after(:cross).after(:drop(:library))
   expect nearly.score() is none
   arrived = nearly.after(:cross)
   expect arrived.score() == 2 + 3
@@ -45,45 +38,39 @@ test "the score is the comfort that arrives, and then nothing more can be done" 
 }
 
 test "the stopped rooms go in one move, which spends nothing and needs one to have stopped" {
-  expect short_trip(30, :calm).after(:drop_stopped) fails :none_stopped
-  dark = short_trip(30, :calm).after(:drop(:mill))
+  expect trip(small_castle, [30, 20]).after(:drop_stopped) fails :none_stopped
+  dark = trip(small_castle, [30, 20]).after(:drop(:mill))
   bare = dark.after(:drop_stopped)
   expect bare.castle.tiles.keys() == [:keep] and bare.log.size == 2
   expect bare.shifts_left == 1 and bare.uses_left() == 2
 }
 
 test "the log has each move, its mountain and what it brought down" {
-  log = short_trip(30, :calm).after(:cross).after(:drop(:mill)).log
+  log = trip(small_castle, [30, 20]).after(:cross).after(:drop(:mill)).log
   expect log.map(entry => entry.move) == [:cross, :drop(:mill)]
-  expect log.map(entry => copy entry.mountain.name) == ["First", "Second"]
+  expect log.map(entry => copy entry.mountain.name) == ["Peak 1", "Peak 2"]
   expect log[1].change.stopped == [:library, :study]
 }
 
-// One peak after another, each of which is a ton lower.
-fn trip(plan: [Str], limit: Limit, weather: Weather = :calm) -> Voyage {
-  cards = List.filled_by(6, i => Mountain { name: "Peak", limit: limit - i, weather })
-  Voyage(Route.of(cards) else panic("the limits rise"), Castle.from_plan(plan))
-}
-
 test "the ends of a weather's range are allowed, and no more" {
-  expect trip([". . keep stairs study"], 50, :west_wind).after(:drop(:stairs)).after(:cross).crossed
-    == 1
-  expect trip([". keep stairs"], 50, :west_wind).after(:cross) fails :lopsided
-  expect trip(["stairs keep ."], 50, :east_wind).after(:cross) fails :lopsided
-  expect trip([". keep music"], 50, :gorge).after(:cross).crossed == 1
-  expect trip(["music keep ."], 50, :gorge).after(:cross).crossed == 1
-  expect trip([". keep cellar"], 50, :gorge).after(:cross) fails :lopsided
+  level = trip([". . keep stairs study"], [50], :west_wind).after(:drop(:stairs))
+  expect level.after(:cross).crossed == 1
+  expect trip([". keep stairs"], [50], :west_wind).after(:cross) fails :lopsided
+  expect trip(["stairs keep ."], [50], :east_wind).after(:cross) fails :lopsided
+  expect trip([". keep music"], [50], :gorge).after(:cross).crossed == 1
+  expect trip(["music keep ."], [50], :gorge).after(:cross).crossed == 1
+  expect trip([". keep cellar"], [50], :gorge).after(:cross) fails :lopsided
 }
 
 test "the boiler lifts eight tons over the next peak only" {
-  stoked = trip(["cistern keep boiler"], 30).after(:use(:boiler))
+  stoked = trip(["cistern keep boiler"], [30, 29]).after(:use(:boiler))
   expect stoked.lift() == 8 and stoked.after(:cross).lift() == 0
 }
 
 test "lift carries the castle over the limit, but is lost with the boiler's water" {
   plan: [Str] = [". ballroom .", "cistern keep boiler"]
-  expect trip(plan, 34).after(:use(:boiler)).after(:cross) fails :too_heavy
-  stoked = trip(plan, 35).after(:use(:boiler))
+  expect trip(plan, [34]).after(:use(:boiler)).after(:cross) fails :too_heavy
+  stoked = trip(plan, [35]).after(:use(:boiler))
   expect stoked.after(:cross).crossed == 1
 
   dry = stoked.after(:drop(:cistern))
@@ -91,7 +78,7 @@ test "lift carries the castle over the limit, but is lost with the boiler's wate
 }
 
 test "a room that stops takes its own help away, and leaves the other's" {
-  voyage = trip(["lookout ballast dynamo", "cistern keep boiler"], 50)
+  voyage = trip(["lookout ballast dynamo", "cistern keep boiler"])
   both = voyage.after(:use(:boiler)).after(:use(:lookout))
   expect both.lift() == 8 + 3
   expect both.after(:drop(:lookout)).lift() == 8 and both.after(:drop(:cistern)).lift() == 3
@@ -101,7 +88,7 @@ test "a room that stops takes its own help away, and leaves the other's" {
 }
 
 test "a room helps again once a shift starts it again" {
-  voyage = trip(["mill crane . . .", ". hearth keep dynamo ."], 50).after(:use(:crane))
+  voyage = trip(["mill crane . . .", ". hearth keep dynamo ."]).after(:use(:crane))
   far = voyage
     .after(:use(:dynamo))
     .after(:shift(:dynamo, at(4, 3)))
@@ -110,18 +97,19 @@ test "a room helps again once a shift starts it again" {
 }
 
 test "the ballast widens the balance, while it's aboard" {
-  steadied = trip(["ballast keep ballroom"], 50, :west_wind).after(:use(:ballast))
+  steadied = trip(["ballast keep ballroom"], [50], :west_wind).after(:use(:ballast))
   expect steadied.lean_range(steadied.route.mountains[0]) == (-35, 15)
   expect steadied.after(:cross).crossed == 1
   expect steadied.after(:drop(:ballast)).leeway() == 0
 }
 
 test "the crane gives two more shifts" {
-  expect trip(["mill keep crane"], 50).after(:use(:crane)).shifts_left == 3
+  expect trip(["mill keep crane"]).after(:use(:crane)).shifts_left == 3
 }
 
 test "the joinery planes its neighbors, down to half their weight" {
-  var voyage = trip([". joinery study", "mill keep ."], 50).after(:use(:joinery))
+  var voyage =
+    trip([". joinery study", "mill keep ."], [50, 49, 48, 47, 46, 45]).after(:use(:joinery))
   expect voyage.castle.weight() == 24 - 2 and voyage.castle.lean() == -6 + 2
   for _ in 0..4 { voyage = voyage.after(:cross).after(:use(:joinery)) }
   expect voyage.castle.tiles[:keep].weight == 5 and voyage.castle.tiles[:study].weight == 2
@@ -130,7 +118,7 @@ test "the joinery planes its neighbors, down to half their weight" {
 
 test "a ball cheers the comforts that work next door, up to a point" {
   plan: [Str] = [". mill .", "baths ballroom study", ". keep larder"]
-  once = trip(plan, 90).after(:use(:ballroom))
+  once = trip(plan, [90, 89, 88]).after(:use(:ballroom))
   expect once.log[0].change.brightened == [:keep, :study] and once.log[0].change.comfort_lost == -4
 
   twice = once.after(:cross).after(:use(:ballroom))
@@ -141,7 +129,7 @@ test "a ball cheers the comforts that work next door, up to a point" {
 }
 
 test "two working rooms can be used before a peak, once each" {
-  voyage = trip(["lookout ballast crane", "boiler keep mill"], 90)
+  voyage = trip(["lookout ballast crane", "boiler keep mill"], [90])
   expect voyage.after(:use(:keep)) fails :no_use
   expect voyage.after(:use(:dynamo)) fails :not_aboard
   expect voyage.after(:use(:boiler)) fails :not_working
