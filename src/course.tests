@@ -1,6 +1,5 @@
-import random
-import ./model { Model }
 import ./story
+import ./trips { unfinished_walk }
 
 fn Course.moves_left(self) -> List<Move> { @steps[@done..].map(step => step.move) }
 
@@ -32,16 +31,11 @@ test "after any moves, each step logs what it showed, and leaves the rest as the
   seed: u32,
 ) {
   set_time_limit(120s)
-  var voyage = Voyage.deal(seed), earlier = List<Voyage>(), rng = random.new(seed)
-  var model = Model(voyage.castle.tiles, voyage.route.mountains)
-  for _ in 0..rng.below(60) {
-    move = model.some_move(edit rng)
-    if move is :cross and model.ahead.size == 1 { break }
-    model = model.after(move) else continue
-    earlier.push(voyage)
-    if move is :cross { earlier.clear() }
-    voyage = voyage.after(move)
-  }
+  walked = unfinished_walk(seed, 60)
+  var voyage = copy walked.end.voyage
+  var earlier = walked.turns
+    .filter(turn => turn.after is not none and turn.before.voyage.crossed == voyage.crossed)
+    .map(turn => copy turn.before.voyage)
 
   course = Course.plot(earlier, voyage)
   crossed = voyage.crossed

@@ -1,7 +1,7 @@
 import random
 import ./model { Model }
 import ./mountains { Route, Weather }
-import ./trips { trip }
+import ./trips { trip, unfinished_walk, walk_from }
 
 fn followed(take voyage: Voyage) -> Voyage {
   for move in way_over(voyage) { voyage = voyage.after(move) }
@@ -44,17 +44,10 @@ test "lift is used where it spares a room" {
 
 test "after any moves, the model allows each step, and only the last one crosses" (seed: u32) {
   set_time_limit(120s)
-  var voyage = Voyage.deal(seed), rng = random.new(seed)
-  var model = Model(voyage.castle.tiles, voyage.route.mountains)
-  for _ in 0..rng.below(100) {
-    move = model.some_move(edit rng)
-    if move is :cross and model.ahead.size == 1 { break }
-    model = model.after(move) else continue
-    voyage = voyage.after(move)
-  }
-
-  moves = way_over(voyage)
+  start = unfinished_walk(seed, 100).end
+  moves = way_over(start.voyage)
   expect moves.find(:cross) == moves.size - 1 and not moves.has(:drop_stopped)
+  var model = copy start.model
   for move in moves {
     model = model.after(move) else panic("the model refuses a step")
   }
@@ -79,16 +72,13 @@ fn expect_unbeaten_at_the_last_peak(seed: u32) {
   peak = Mountain { name: "Last", limit, weather: Weather.all[rng.below(Weather.all.size)] }
   voyage = Voyage(Route.of([peak]) else panic("there's one peak"), voyage.castle)
 
-  var model = Model(voyage.castle.tiles, [peak])
-  for _ in 0..rng.below(8) {
-    move = model.some_move(edit rng)
-    if move is :cross | :drop(_) | :drop_stopped { continue }
-    model = model.after(move) else continue
-    voyage = voyage.after(move)
-  }
+  tries = rng.below(8)
+  start =
+    walk_from(voyage, tries, edit rng, (_, move) => move is :cross | :drop(_) | :drop_stopped).end
 
-  score = score_by_following(voyage)
-  for move in way_over(voyage) {
+  score = score_by_following(start.voyage)
+  var model = copy start.model
+  for move in way_over(start.voyage) {
     expect not can_beat(model, score, 3)
     model = model.after(move) else panic("the model refuses a step")
   }

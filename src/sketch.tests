@@ -1,5 +1,5 @@
-import random
 import ./model { Model }
+import ./trips { walk }
 
 fn expect_same(sketch: Sketch, model: Model) {
   expect Room.all.filter(room => sketch.has(room)) == model.aboard()
@@ -11,18 +11,15 @@ fn expect_same(sketch: Sketch, model: Model) {
 
 test "a sketch agrees with the model, whether it's played on or drawn afresh" (seed: u32) {
   set_time_limit(120s)
-  var voyage = Voyage.deal(seed), rng = random.new(seed)
-  var model = Model(voyage.castle.tiles, voyage.route.mountains), sketch = Sketch.of(voyage)
-  for _ in 0..150 {
-    peak = voyage.ahead() else break
-    move = model.some_move(edit rng)
-    (modeled, sketched) = (model.after(move), sketch.after(move, peak))
-    expect (sketched is none) == (modeled is none)
-    model = modeled else continue
+  var sketch = Sketch.of(Voyage.deal(seed))
+  for turn in walk(seed, 150).turns {
+    peak = turn.before.voyage.ahead() else break
+    sketched = sketch.after(turn.move, peak)
+    expect (sketched is none) == (turn.after is none)
+    after = turn.after else continue
     sketch = sketched else continue
-    voyage = voyage.after(move)
-    expect_same(sketch, model)
-    expect_same(Sketch.of(voyage), model)
+    expect_same(sketch, after.model)
+    expect_same(Sketch.of(after.voyage), after.model)
   }
 }
 

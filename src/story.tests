@@ -1,8 +1,7 @@
-import random
 import ./board { Spot }
 import ./model { Model }
 import ./voyage { Move }
-import ./trips { trip }
+import ./trips { trip, walk }
 
 test "the log tells what a sacrifice brought down with it" {
   voyage = trip([
@@ -141,17 +140,13 @@ fn subject(move: Move, was: Model) -> Text {
 
 test "a move's words have the model's totals, and each loss and gain under its label" (seed: u32) {
   set_time_limit(120s)
-  var voyage = Voyage.deal(seed), rng = random.new(seed)
-  var model = Model(voyage.castle.tiles, voyage.route.mountains)
-  for _ in 0..100 {
-    move = model.some_move(edit rng)
-    next = model.after(move) else continue
-    voyage = voyage.after(move)
-    told = tell(voyage.log[voyage.log.size - 1]).map(sentence => copy sentence.text)
-    expect told[0].contains(subject(move, model))
-    expect (told[0].cut_text(": ").1 else "") == totals(move, model, next)
-    expect told[1..] == knock_on_effects(move, model, next)
-    model = next
+  for turn in walk(seed, 100).turns {
+    after = turn.after else continue
+    (move, was, now) = (turn.move, turn.before.model, after.model)
+    told = tell(after.voyage.log[turn.before.voyage.log.size]).map(sentence => copy sentence.text)
+    expect told[0].contains(subject(move, was))
+    expect (told[0].cut_text(": ").1 else "") == totals(move, was, now)
+    expect told[1..] == knock_on_effects(move, was, now)
   }
 }
 

@@ -1,6 +1,6 @@
 import ./board
 import ./model { Model }
-import ./trips { trip }
+import ./trips { trip, walk }
 
 fn at(column: board.Column, row: board.Row) -> Spot { Spot { column, row } }
 
@@ -188,18 +188,12 @@ fn expect_same(voyage: Voyage, model: Model) {
 
 // Plays random moves in the game and in the model, and expects them to agree after each.
 fn played_beside_the_model(seed: u32) -> Voyage {
-  var voyage = Voyage.deal(seed), rng = random.new(seed)
-  var model = Model(voyage.castle.tiles, voyage.route.mountains)
-  for _ in 0..150 {
-    move = model.some_move(edit rng)
-    next = model.after(move)
-    expect voyage.allows(move) == (next is not none)
-    model = next else continue
-    voyage = voyage.after(move)
-    expect_same(voyage, model)
+  walked = walk(seed, 150)
+  for turn in walked.turns {
+    if turn.after is some(after) { expect_same(after.voyage, after.model) }
   }
 
-  voyage
+  walked.end.voyage
 }
 
 test "any voyage agrees with the model" (seed: u32) {
