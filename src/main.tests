@@ -125,6 +125,15 @@ test "Ctrl-C isn't a success, even while a question is open" {
   expect main() == 130
 }
 
+test "no log is printed after Ctrl-C, or for a voyage that n has left after its arrival" {
+  run_as_written()
+  (keys, exit_code) = each(("d\x03", 130), ("{bare_keep}cccccccnq", 0))
+  Env.arguments = ["1"]
+  Stdin.after(1s, keys)
+  expect main() == exit_code
+  expect not Stdout.out.contains("Throw the Ballroom Overboard, deal")
+}
+
 test "the terminal is put back after SIGTERM" {
   run_as_written()  // If the signal were lost, the program would rightly keep running.
   Signals.after(1s, :term)

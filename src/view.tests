@@ -1,5 +1,5 @@
 import random
-import ./game { Game, bare_keep, keep_and_aviary, squeezed, suit_two_peaks }
+import ./game { Game, bare_keep, escape, keep_and_aviary, squeezed, suit_two_peaks }
 import ./rooms
 import ./story
 
@@ -48,6 +48,13 @@ test "the chosen room says what it needs, where that comes from and what it like
   expect Game(1).words().contains("+2♥ beside: Music, Stairs, Gallery ✓, Cellar.")
   expect Game(1, "l").words().contains("Sends ϟ power 4 steps.")
   expect Game(1, "ldh").words().contains("Needs ϟ power (has none)")
+}
+
+test "a carried room is described as it would be put down, or else as it still stands" {
+  // The Ballroom is over the Gallery's square, and then over a free one.
+  expect Game(1, "sh").words().contains("+2♥ beside: Music, Stairs, Gallery ✓, Cellar. Carry it")
+  free = Game(1, "shhk").words()
+  expect free.contains("Needs ϟ power (Mill, Dynamo)") and not free.contains("✓")
 }
 
 test "a stopped room ticks no neighbor" {
@@ -124,6 +131,15 @@ test "u uses a starred room, as it was offered" {
     and Game(1, "u").words().contains("1 use left")
   expect Game(1, "u").highlighted()[3] == "18t✓ 17♥"
   expect Game(1, "uu").screen().contains("That room has been used")
+}
+
+test "the Crane gives two more shifts, and a use that can't be made says why" {
+  crane = Game(1, "ju").words()
+  expect crane.contains("Log: Swing the Crane: 2 more shifts.")
+  expect crane.contains("3 shifts, 1 use left")
+  expect Game(1, "ju ku lu").words().contains("You have no uses left before this peak.")
+  expect Game(1, "lju").words().contains("That room has no use but to be there.")
+  expect Game(1, "ldhu").words().contains("That room isn't working.")
 }
 
 test "a long drop preview leaves the use's preview on the screen" {
@@ -287,10 +303,17 @@ test "any key but x only closes its warning" (key: Key, mods: tui.Mods) {
   expect game.screen() == Game(1, "ldh").screen()
 }
 
-test "the score is shown on arrival" {
+test "the arrival gives the score, the next rank and the dearest sacrifice" {
   words = Game(1, "{bare_keep}ccccccc").words()
   expect words.contains("You arrive with 2 comfort.")
+  expect words.contains("With 12 it would have been a garret.")
   expect words.contains("Your dearest sacrifice was for Molehill. Throw the Aviary overboard")
+}
+
+test "the dearest sacrifice is left out if the record of asking leaves no space for it" {
+  words = Game(1, "{bare_keep}a{escape}ccccccc").words()
+  expect words.contains("You asked the navigator before 1 of 7 peaks.")
+  expect words.contains("With 12 it would have been a garret.") and not words.contains("sacrifice")
 }
 
 fn last_logged(keys: Str, deal: u32) -> Text? {
@@ -299,6 +322,19 @@ fn last_logged(keys: Str, deal: u32) -> Text? {
 
 fn asks_to_cross(keys: Str, deal: u32) -> Bool {
   Game(deal, keys).screen().lines()[23].trim() == "y yes, cross with no move  any other key stay"
+}
+
+test "a refusal stays above the question about leaving, and after it" {
+  expect Game(1, "ddq").words().contains("There's no room there. y yes, abandon this voyage")
+  expect Game(1, "ddqw").words().contains("There's no room there. d drop")
+}
+
+test "a refusal gives way to the log when c asks" {
+  refusal = "There's nothing to undo since the last peak."
+  expect Game(22, "{suit_two_peaks}cz").words().contains(refusal)
+  asked = Game(22, "{suit_two_peaks}czc").words()
+  expect asked.contains("Log: Over Molehill: 129t and 127♥ aboard. y yes, cross with no move")
+  expect not asked.contains(refusal)
 }
 
 test "a doubled c crosses only one peak, and y then crosses the next" {
@@ -334,6 +370,13 @@ test "Tab shows the log, and no move can be made from there" {
   expect log.contains("Throw the Ballroom overboard: -18t, -17♥.")
   expect log.contains("▲ Over Molehill: 148t and 111♥ aboard.")
   expect Game(1, "\td\t").screen() == Game(1).screen()
+}
+
+test "an empty log says so, and a key right behind Esc leaves it open, unless that's Esc too" {
+  (keys, is_open) = each(("", true), ("{escape}\t", true), ("{escape}{escape}", false))
+  var game = Game(1, "\t")
+  game.press_at_once(keys)
+  expect game.screen().contains("Nothing has been thrown overboard yet.") == is_open
 }
 
 test "a long log opens at its end, and scrolls back" {
@@ -407,6 +450,16 @@ test "no key makes a move while the previews are covered, or a question is open"
 
 test "x makes no move from a page or a question" {
   expect Game(2, "hjjd{each("\t", "?", "a", "n", "q")}x").app.voyage.log.size == 1
+}
+
+test "a warning stays open while the terminal is too small, and isn't answered there" {
+  var game = Game(1, "ldx")
+  game.resize((79, 24))
+  game.press("x")
+  game.resize((80, 24))
+  expect game.screen().contains("Press x again") and game.screen().contains("Load 162t → 65t")
+  game.press("x")
+  expect game.app.voyage.log.last()?.move == :drop_stopped
 }
 
 test "q quits at once on a terminal that's too small, even in the middle of a voyage" {
