@@ -7,7 +7,9 @@ import ./voyage { Move, Voyage }
 
 pub type Page = castle | log | rules | course
 
-pub type Question = quit | new_deal | cross
+// What the player has to say yes to. The first three can't be undone, and the last is the warning
+// that dropping the stopped rooms would cut off working ones.
+pub type Question = quit | new_deal | cross | drop_stopped
 
 // The rooms that the last move lost, where they stood, and for how many beats they've been falling.
 pub data Fall { rooms: List<(Room, Spot)>, beats: Size = 0 }
@@ -23,11 +25,8 @@ pub type App {
   // The room that's being shifted. It stays where it is until it's put down.
   pub readonly carried: Room? = none,
 
-  // What the player has asked for, and has to say yes to since it can't be undone.
-  pub question: Question? = none,
-
-  // Whether dropping the stopped rooms is being previewed, since it would cut off working ones.
-  pub readonly is_warned: Bool = false,
+  // While there's a question, the next key only answers it.
+  pub readonly question: Question? = none,
 
   // Why the last key did nothing, if it was refused.
   pub readonly notice: Text = "",
@@ -91,11 +90,17 @@ pub fn App.use_preview(self) -> Voyage? {
   @voyage.after(:use(try @selected())) catch _ { none }
 }
 
+pub fn App.is_warned(self) -> Bool { @question == :drop_stopped }
+
 // The voyage as it would be after dropping the stopped rooms, while the player is warned of that.
 pub fn App.warning(self) -> Voyage? {
-  if not @is_warned { return none }
+  if not @is_warned() { return none }
   @voyage.after(:drop_stopped) catch _ { none }
 }
+
+pub fn App.open_question(edit self, question: Question) { @question = question }
+
+pub fn App.close_question(edit self) { @question = none }
 
 pub fn App.move_cursor(edit self, right: i8, down: i8) {
   @notice = ""
@@ -168,7 +173,7 @@ pub fn App.drop_stopped(edit self) {
   claim @cursor == old @cursor
 
   // **No working room is lost without a warning,** and then the move is the one that was previewed.
-  claim old @is_warned or every room: Room {
+  claim (old self).is_warned() or every room: Room {
     if (old @voyage).castle.works(room) { @voyage.castle.has(room) }
   }
 
@@ -181,7 +186,7 @@ pub fn App.drop_stopped(edit self) {
     } {
       identical(@voyage, next)
     } else {
-      old @is_warned or @is_warned and identical(@voyage, old @voyage)
+      (old self).is_warned() or @is_warned() and identical(@voyage, old @voyage)
     }
   }
 
@@ -192,12 +197,10 @@ pub fn App.drop_stopped(edit self) {
   }
 
   prove cut_off.is_empty() or cut_off.has(cut_off[0])
-  if @is_warned or cut_off.is_empty() { return @play(:drop_stopped) }
-  @is_warned = true
+  if @is_warned() or cut_off.is_empty() { return @play(:drop_stopped) }
+  @open_question(:drop_stopped)
   @notice = ""
 }
-
-pub fn App.dismiss_warning(edit self) { @is_warned = false }
 
 pub fn App.cross(edit self) {
   claim @voyage.crossed == old @voyage.crossed + if (old @voyage).may_cross() { 1 } else { 0 }
@@ -210,7 +213,7 @@ pub fn App.cross_or_ask(edit self) {
   is_hasty =
     @voyage.log.last()?.move == :cross and @voyage.castle.tiles.size > 1 and @step() != :cross
   if not is_hasty or not @voyage.allows(:cross) { return @cross() }
-  @question = :cross
+  @open_question(:cross)
   @notice = ""
 }
 
@@ -245,7 +248,7 @@ pub fn App.carries_for_navigator(self) -> Bool {
 // Whether the step's ordinary key would make it now.
 pub fn App.is_step_ready(self) -> Bool {
   move = @step() else return false
-  @question is none and not @is_warned and match move {
+  @question is none and match move {
     :drop(_) | :shift(_, _) => @pending() == move
     :use(room) => @carried is none and @selected() == room
     :drop_stopped | :cross => @carried is none
@@ -321,7 +324,7 @@ fn App.play(edit self, move: Move) {
 
   @earlier.push(replace(edit @voyage, next))
   if move is :cross { @earlier.clear() }
-  @is_warned = false
+  @question = none
   @carried = none
   @notice = ""
   @course = if @is_following and @course is some(course) { course.after(move) } else { none }

@@ -105,7 +105,7 @@ pub fn draw_castle(edit frame: Frame, grid: Grid, app: App, next: Voyage) {
   for room, tile in castle.tiles {
     var face = if room == app.carried {
       Face { title: room.title, detail: "moving", style: palette.idle_tile }
-    } else if tile.spot == cursor and not app.is_warned {
+    } else if tile.spot == cursor and not app.is_warned() {
       face_of(app.voyage, room)
     } else {
       previewed_face(app.voyage, next, room)

@@ -226,10 +226,7 @@ test "whatever is typed, the line lasts as long as the following, and its key is
     if log.get(before.voyage.log.size) is some(entry) and to_follow.first() == entry.move {
       to_follow.remove(0)
     } else if log.size != before.voyage.log.size
-        or key == escape
-          and before.page is :castle
-          and not before.is_warned
-          and before.question is none {
+        or key == escape and before.page is :castle and before.question is none {
       to_follow.clear()
     } else if is_on_course and key == "\r" and to_follow.is_empty() {
       to_follow = (before.course else panic("it's on the page")).steps.map(step => step.move)
@@ -282,7 +279,7 @@ test "the warning of x names no step's key, and closing it keeps the following" 
   while game.app.carried is not none { game.take_step() }
   screen = game.screen()
   game.press("x")
-  expect game.app.is_warned and game.line() is not none and game.named_key() is none
+  expect game.app.is_warned() and game.line() is not none and game.named_key() is none
   game.press(escape)
   expect game.screen() == screen
 }

@@ -69,8 +69,7 @@ fn take_key(edit app: App, key: Key, mods: Mods) -> Bool {
 
   // A key with a modifier only answers no, and goes on, so that Ctrl-C and Ctrl-Z still work.
   if mods is not :plain {
-    app.question = none
-    app.dismiss_warning()
+    app.close_question()
     return false
   }
 
@@ -93,7 +92,7 @@ fn press_on_page(edit app: App, key: Key) -> Bool {
 }
 
 fn ask_to_leave(edit app: App, question: Question) {
-  if app.is_under_way() { app.question = question } else { go_ahead(edit app, question) }
+  if app.is_under_way() { app.open_question(question) } else { go_ahead(edit app, question) }
 }
 
 fn go_ahead(edit app: App, question: Question) {
@@ -101,17 +100,23 @@ fn go_ahead(edit app: App, question: Question) {
     :quit => ui.quit()
     :new_deal => app = App.new(random_seed())
     :cross => app.cross()
+    :drop_stopped => app.drop_stopped()
   }
 }
 
-fn press(edit app: App, key: Key) {
-  if app.question.take() is some(question) {
-    if key is :char('y') { go_ahead(edit app, question) }
-    return
-  }
+table yes_key(question: Question) -> Char {
+  :quit or :new_deal or :cross => 'y'
+  :drop_stopped                => 'x'
+}
 
-  // The warning covers the other keys' previews.
-  if app.is_warned and key is not :char('x') { return app.dismiss_warning() }
+// Any key but the one for yes only closes the question.
+fn answer(edit app: App, question: Question, key: Key) {
+  if key == :char(yes_key(question)) { go_ahead(edit app, question) }
+  app.close_question()
+}
+
+fn press(edit app: App, key: Key) {
+  if app.question is some(question) { return answer(edit app, question, key) }
 
   match key {
     :left | :char('h') => app.move_cursor(-1, 0)
@@ -191,10 +196,11 @@ fn draw(edit frame: Frame, app: App) {
   draw_panel(edit frame, left + 1, panel_top, app)
 }
 
-// A crowded panel takes the keys' row, unless that's asking a question. No key makes a move then.
+// A crowded panel takes the keys' row, unless that's the only place where a question is put. The
+// warning of x is in the panel itself.
 fn draw_panel(edit frame: Frame, left: Int, top: Int, app: App) {
   rows = panel.rows(app, width - 2)
-  has_keys = rows.size <= panel.height or app.question is not none
+  has_keys = rows.size <= panel.height or app.question is some(:quit | :new_deal | :cross)
   shown = rows.first_items(if has_keys { panel.height } else { panel.crowded_height })
   for i, row in shown { frame.put_row(left, top + i, row) }
   if has_keys { draw_keys(edit frame, left, top + panel.height, app) }
@@ -213,17 +219,17 @@ fn draw_keys(edit frame: Frame, left: Int, row: Int, app: App) {
   }
 }
 
+// What yes does, and what any other key does.
+table answers(question: Question) -> (Str, Str) {
+  :quit or :new_deal => ("yes, abandon this voyage", "sail on")
+  :cross             => ("yes, cross with no move", "stay")
+  :drop_stopped      => ("throw them overboard", "keep them")
+}
+
 fn keys(app: App) -> List<(Text, Text)> {
-  if app.question == :cross {
-    return [("y", "yes, cross with no move"), ("any other key", "stay")]
-  }
-
-  if app.question is not none {
-    return [("y", "yes, abandon this voyage"), ("any other key", "sail on")]
-  }
-
-  if app.is_warned {
-    return [("x", "throw them overboard"), ("any other key", "keep them")]
+  if app.question is some(question) {
+    (yes, no) = answers(question)
+    return [("{yes_key(question)}", yes), ("any other key", no)]
   }
 
   if app.voyage.has_arrived() { return [("Tab", "log"), ("n", "new deal"), ("q", "quit")] }
