@@ -60,7 +60,7 @@ pub type App {
     }
   }
   // Nothing but asking changes the record of it, not even an undo.
-  claim every method except [ask] { identical(@asked, old @asked) }
+  claim every method except [ask_navigator] { identical(@asked, old @asked) }
 
 // It's short enough to read off the screen and tell to a friend.
 pub fn random_seed() -> u32 { u32(Random.below(100_000)) }
@@ -112,7 +112,7 @@ pub spec fn App.has_just_made(self, move: Move, before: Voyage) -> Bool {
 }
 
 // Drops the chosen room, or puts down the one that's being carried.
-pub fn App.confirm(edit self) {
+pub fn App.drop_or_put_down(edit self) {
   // **What you see is what you get.**
   claim identical(@voyage, (old self).preview() else old @voyage)
 
@@ -209,7 +209,7 @@ pub fn App.cross(edit self) {
 }
 
 // A crossing straight after another may be a doubled key, and would waste a shift and two uses.
-pub fn App.cross_or_ask(edit self) {
+pub fn App.cross_unless_hasty(edit self) {
   is_hasty =
     @voyage.log.last()?.move == :cross and @voyage.castle.tiles.size > 1 and @step() != :cross
   if not is_hasty or not @voyage.allows(:cross) { return @cross() }
@@ -255,7 +255,7 @@ pub fn App.is_step_ready(self) -> Bool {
   }
 }
 
-pub fn App.ask(edit self) {
+pub fn App.ask_navigator(edit self) {
   // **Asking changes nothing** in the voyage or in what can be undone, and moves nothing.
   claim identical(@voyage, old @voyage) and identical(@earlier, old @earlier)
   claim @cursor == old @cursor and @carried == old @carried

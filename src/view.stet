@@ -91,7 +91,7 @@ fn press_on_page(edit app: App, key: Key) -> Bool {
   true
 }
 
-fn ask_to_leave(edit app: App, question: Question) {
+fn leave_unless_under_way(edit app: App, question: Question) {
   if app.is_under_way() { app.open_question(question) } else { go_ahead(edit app, question) }
 }
 
@@ -129,9 +129,9 @@ fn press(edit app: App, key: Key) {
       app.stop_following()
       if app.carried is not none { app.put_back() }
     }
-    :char('a') => app.ask()
-    :char('n') => ask_to_leave(edit app, :new_deal)
-    :char('q') => ask_to_leave(edit app, :quit)
+    :char('a') => app.ask_navigator()
+    :char('n') => leave_unless_under_way(edit app, :new_deal)
+    :char('q') => leave_unless_under_way(edit app, :quit)
     else => if app.carried is none {
       press_to_choose(edit app, key)
     } else if app.carries_for_navigator() {
@@ -144,19 +144,19 @@ fn press(edit app: App, key: Key) {
 
 fn press_to_choose(edit app: App, key: Key) {
   match key {
-    :char('d') => app.confirm()
+    :char('d') => app.drop_or_put_down()
     :char('x') => app.drop_stopped()
     :char('s') => app.pick_up()
     :char('u') => app.use()
     :char('z') => app.undo()
-    :char('c') => app.cross_or_ask()
+    :char('c') => app.cross_unless_hasty()
     else => {}
   }
 }
 
 fn press_to_shift(edit app: App, key: Key) {
   match key {
-    :enter | :char('s' | ' ') => app.confirm()
+    :enter | :char('s' | ' ') => app.drop_or_put_down()
     else => {}
   }
 }
@@ -164,7 +164,7 @@ fn press_to_shift(edit app: App, key: Key) {
 // Enter doesn't put this room down, since it may be the key that has just picked it up.
 fn press_to_shift_as_advised(edit app: App, key: Key) {
   match key {
-    :char('s') => app.confirm()
+    :char('s') => app.drop_or_put_down()
     :char('z') => app.undo()
     else => {}
   }
