@@ -16,6 +16,15 @@ pub data Fall { rooms: List<(Room, Spot)>, beats: Size = 0 }
 
 const beats_to_fall = 14
 
+// A course that the navigator has given, and whether the player has taken it up.
+pub data Advice { course: Course, is_followed: Bool = false }
+
+// Advice outlasts a move only if it's being followed, and the move is its next step.
+fn Advice.after(self, move: Move) -> Advice? {
+  if not @is_followed { return none }
+  Advice { course: try @course.after(move), is_followed: true }
+}
+
 pub type App {
   pub readonly seed: u32,
   pub readonly voyage: Voyage,
@@ -34,8 +43,7 @@ pub type App {
   pub readonly fall: Fall? = none,
 
   // The navigator's advice, if it has been asked for and still applies.
-  pub readonly course: Course? = none,
-  pub readonly is_following: Bool = false,
+  pub readonly advice: Advice? = none,
 
   // The peaks before which the navigator was asked. It's not in the voyage, so undo leaves it
   // alone.
@@ -47,7 +55,9 @@ pub type App {
   // Undo never takes the castle back over a mountain.
   claim every before in @earlier { before.crossed == @voyage.crossed }
   // **The advice is never stale.** Its next step starts from the voyage as it is now.
-  claim if @course is some(course) { identical(course.steps[course.done].before, @voyage) }
+  claim if @advice is some(Advice { course, .. }) {
+    identical(course.steps[course.done].before, @voyage)
+  }
   // **Every move is remembered for undo,** and nothing but a move or an undo changes the voyage.
   claim every method except [undo] {
     if @voyage.log.size == old @voyage.log.size {
@@ -231,13 +241,14 @@ pub fn App.undo(edit self) {
   @fall = none
   @carried = none
   @notice = ""
-  @course = none
-  @is_following = false
+  @advice = none
 }
+
+pub fn App.is_following(self) -> Bool { @advice is some(advice) and advice.is_followed }
 
 // The next step of the course that's being followed.
 pub fn App.step(self) -> Move? {
-  if @is_following { @course?.next_step().move } else { none }
+  if @is_following() { @advice?.course.next_step().move } else { none }
 }
 
 // Whether the navigator picked up the room that's being carried.
@@ -261,22 +272,19 @@ pub fn App.ask_navigator(edit self) {
   claim @cursor == old @cursor and @carried == old @carried
 
   if @voyage.has_arrived() or @carried is not none and not @carries_for_navigator() { return }
-  if @course is none { @course = Course.plot(@earlier, @voyage) }
+  if @advice is none { @advice = Advice { course: Course.plot(@earlier, @voyage) } }
   @asked.add(@voyage.crossed)
   @page = :course
 }
 
 pub fn App.follow(edit self) {
   @page = :castle
-  @is_following = @course is not none
+  if edit @advice is some(advice) { advice.is_followed = true }
   @notice = ""
   @ready_step()
 }
 
-pub fn App.stop_following(edit self) {
-  @course = none
-  @is_following = false
-}
+pub fn App.stop_following(edit self) { @advice = none }
 
 fn App.ready_step(edit self) {
   move = @step() else return
@@ -304,16 +312,16 @@ fn App.play(edit self, move: Move) {
   claim (old self).step() == move or @cursor == old @cursor
 
   // **A step gives just the voyage that the course showed,** and so its log too.
-  claim if old @course is some(course) and course.next_step().move == move {
+  claim if old @advice is some(Advice { course, .. }) and course.next_step().move == move {
     identical(@voyage, course.next_step().after)
   }
 
   // The following then goes on with the next step of the same course.
-  claim if (old self).step() == move and move is not :cross and old @course is some(was) {
-    @is_following
-      and @course is some(now)
-      and identical(now.steps, was.steps)
-      and now.done == was.done + 1
+  claim if (old self).step() == move and move is not :cross and old @advice is some(was) {
+    @advice is some(now)
+      and now.is_followed
+      and identical(now.course.steps, was.course.steps)
+      and now.course.done == was.course.done + 1
   }
 
   next = @voyage.after(move) catch refusal { return @refuse(refusal.message) }
@@ -327,7 +335,6 @@ fn App.play(edit self, move: Move) {
   @question = none
   @carried = none
   @notice = ""
-  @course = if @is_following and @course is some(course) { course.after(move) } else { none }
-  @is_following = @course is not none
+  @advice = @advice?.after(move)
   @ready_step()
 }

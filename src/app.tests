@@ -17,7 +17,7 @@ fn long_course(start: Voyage) -> Course {
 
 fn long_page_after(keys: Str) -> Text {
   var game = Game(1)
-  game.app.course = long_course(game.app.voyage)
+  game.app.advice = Advice { course: long_course(game.app.voyage) }
   game.press(keys)
   game.screen()
 }
@@ -33,7 +33,8 @@ test "a long course opens at its first step, and scrolls above its figures" {
 
 test "the question about crossing keeps the following, unless it's answered with y" {
   var game = Game(22, "{suit_two_peaks}c")
-  game.app.course = Course.of(game.app.voyage, [:use(:ballroom), :cross])
+  course = Course.of(game.app.voyage, [:use(:ballroom), :cross]) else panic("that's allowed")
+  game.app.advice = Advice { course }
   game.press("a\r")
   following = game.screen()
   expect following.contains("step 1 of 2: press u.")

@@ -1,6 +1,6 @@
 // The line that guides the player while a course is being followed.
 import extra/tui { Frame }
-import ./app { App }
+import ./app { Advice, App }
 import ./palette
 import ./story
 import ./voyage { Entry }
@@ -18,12 +18,11 @@ fn hints(entry: Entry) -> (Char, Text) {
 
 // It takes the row of the highest roofs, so that it never competes with a preview for space.
 pub fn draw_line(edit frame: Frame, left: Int, row: Int, app: App) {
-  course = app.course else return
-  if not app.is_following { return }
+  some(Advice { course, is_followed: true }) = app.advice else return
 
   (key, deed) = hints(course.next_step().entry())
-  advice = if app.is_step_ready() { "press {key}" } else { deed }
-  line = "Navigator, step {course.done + 1} of {course.steps.size}: {advice}."
+  guidance = if app.is_step_ready() { "press {key}" } else { deed }
+  line = "Navigator, step {course.done + 1} of {course.steps.size}: {guidance}."
   frame.put(0, row, " ".repeat(frame.columns), palette.plain)
   frame.put(left, row, line, palette.key)
 }

@@ -35,7 +35,7 @@ test "a shows a course, and Esc goes back with nothing changed" {
 test "the page has the log's words, and the model's figures at the crossing" {
   // The second has stoked the Boiler.
   game = Game(1, each("a", "khua", "dca"))
-  course = game.app.course else panic("it was asked for")
+  course = game.app.advice?.course else panic("it was asked for")
   var voyage = copy game.app.voyage
   var model = Model(voyage.castle.tiles, voyage.route.mountains[voyage.crossed..])
   model.since_peak = voyage.used.map(room => :use(room))
@@ -130,7 +130,7 @@ test "at Mt Dread the course keeps as much as three drops and the Boiler would" 
 test "a castle that the Joinery has unbalanced gets a course with the use that's left" {
   var game = Game(1, "dlllllkkkdjjjua")
   expect (game.app.voyage.castle.weight(), game.app.voyage.castle.lean()) == (140, -22)
-  moves = (game.app.course else panic("it was asked for")).steps.map(step => step.move)
+  moves = (game.app.advice?.course else panic("it was asked for")).steps.map(step => step.move)
   expect moves.count(move => move is :use(_)) <= 1 and not moves.has(:use(:joinery))
   game.press(escape)
   game.follow_course()
@@ -229,7 +229,8 @@ test "whatever is typed, the line lasts as long as the following, and its key is
         or key == escape and before.page is :castle and before.question is none {
       to_follow.clear()
     } else if is_on_course and key == "\r" and to_follow.is_empty() {
-      to_follow = (before.course else panic("it's on the page")).steps.map(step => step.move)
+      to_follow =
+        (before.advice?.course else panic("it's on the page")).steps.map(step => step.move)
     }
 
     if game.app.page is not :castle { continue }

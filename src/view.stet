@@ -36,13 +36,13 @@ pub fn show(edit app: App) {
       :castle => ui.canvas((edit frame) => draw(edit frame, app))
       :log => pages.show_log(app.seed, app.voyage, app.asked.size)
       :rules => pages.show_rules()
-      :course => pages.show_course(app.course else panic("its page opens with a course"))
+      :course => pages.show_course(app.advice?.course else panic("its page opens with a course"))
     }
   })
 }
 
 spec fn is_just_over_a_peak(app: App) -> Bool {
-  app.voyage.log.last()?.move == :cross and not app.is_following
+  app.voyage.log.last()?.move == :cross and not app.is_following()
 }
 
 // Returns false to pass the key on.
@@ -52,7 +52,7 @@ fn take_key(edit app: App, key: Key, mods: Mods) -> Bool {
   claim if mods.has_alt {
     app.page == old app.page
       and app.carried == old app.carried
-      and app.is_following == old app.is_following
+      and app.is_following() == (old app).is_following()
   }
 
   // **Pressing only c crosses one peak at most,** unless only the keep is left. A c that changes
