@@ -1,28 +1,62 @@
-// The line that guides the player while a course is being followed.
-import extra/tui { Frame }
-import ./app { Advice, App }
-import ./palette
-import ./story
-import ./voyage { Entry }
+// Asking the navigator for a course, and following it a step at a time.
+part of app
 
-// The step's key, and what the step is.
-fn hints(entry: Entry) -> (Char, Text) {
-  match entry.move {
-    :drop(room) => ('d', "drop the {room.title}")
-    :drop_stopped => ('x', "drop the stopped rooms")
-    :shift(room, _) => ('s', "shift the {room.title} {story.directions(entry.offset)}")
-    :use(room) => ('u', "use the {room.title}")
-    :cross => ('c', "cross {entry.mountain.name}")
+// A course that the navigator has given, and whether the player has taken it up.
+pub data Advice { course: Course, is_followed: Bool = false }
+
+// Advice outlasts a move only if it's being followed, and the move is its next step.
+fn Advice.after(self, move: Move) -> Advice? {
+  if not @is_followed { return none }
+  Advice { course: try @course.after(move), is_followed: true }
+}
+
+pub fn App.ask_navigator(edit self) {
+  // **Asking changes nothing** in the voyage or in what can be undone, and moves nothing.
+  claim identical(@voyage, old @voyage) and identical(@earlier, old @earlier)
+  claim @cursor == old @cursor and @carried == old @carried
+
+  if @voyage.has_arrived() or @carried is not none and not @carries_for_navigator() { return }
+  if @advice is none { @advice = Advice { course: Course.plot(@earlier, @voyage) } }
+  @asked.add(@voyage.crossed)
+  @page = :course
+}
+
+pub fn App.follow(edit self) {
+  @page = :castle
+  if edit @advice is some(advice) { advice.is_followed = true }
+  @notice = ""
+  @ready_step()
+}
+
+pub fn App.stop_following(edit self) { @advice = none }
+
+pub fn App.is_following(self) -> Bool { @advice is some(advice) and advice.is_followed }
+
+// The next step of the course that's being followed.
+pub fn App.step(self) -> Move? {
+  if @is_following() { @advice?.course.next_step().move } else { none }
+}
+
+fn App.ready_step(edit self) {
+  move = @step() else return
+  match move {
+    :drop(room) | :use(room) => (@carried, @cursor) = (none, @voyage.castle.tiles[room].spot)
+    :shift(room, spot) => (@carried, @cursor) = (room, spot)
+    :drop_stopped | :cross => @carried = none
   }
 }
 
-// It takes the row of the highest roofs, so that it never competes with a preview for space.
-pub fn draw_line(edit frame: Frame, left: Int, row: Int, app: App) {
-  some(Advice { course, is_followed: true }) = app.advice else return
+// Whether the step's ordinary key would make it now.
+pub fn App.is_step_ready(self) -> Bool {
+  move = @step() else return false
+  @question is none and match move {
+    :drop(_) | :shift(_, _) => @pending() == move
+    :use(room) => @carried is none and @selected() == room
+    :drop_stopped | :cross => @carried is none
+  }
+}
 
-  (key, deed) = hints(course.next_step().entry())
-  guidance = if app.is_step_ready() { "press {key}" } else { deed }
-  line = "Navigator, step {course.done + 1} of {course.steps.size}: {guidance}."
-  frame.put(0, row, " ".repeat(frame.columns), palette.plain)
-  frame.put(left, row, line, palette.key)
+// Whether the navigator picked up the room that's being carried.
+pub fn App.carries_for_navigator(self) -> Bool {
+  @step() is some(:shift(room, _)) and @carried == room
 }

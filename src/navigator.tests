@@ -1,9 +1,9 @@
 // Asks the navigator by the keys, and reads the answers off the screen.
 import random
 import ./cards { lean_mark }
-import ./game { Game, bare_keep, escape, keep_and_aviary }
+import ./game { Game, bare_keep, escape, keep_and_aviary, suit_two_peaks }
 import ./model { Model }
-import ./voyage { Move }
+import ./story
 
 // The steps on the course's page, each with its number.
 fn Game.steps(self) -> List<Text> {
@@ -51,6 +51,37 @@ test "the page has the log's words, and the model's figures at the crossing" {
     voyage = voyage.after(step.move)
     expect game.steps()[i] == "{i + 1}. {story.log_lines(voyage)[voyage.log.size - 1].trim()}"
   }
+}
+
+// Drops the rooms one at a time, which takes more steps than the navigator would.
+fn long_course(start: Voyage) -> Course {
+  var voyage = copy start, moves = List<Move>()
+  while voyage.castle.tiles.size > 1 {
+    for room in Room.all {
+      next = voyage.after(:drop(room)) catch _ { continue }
+      if next.castle.tiles.size < voyage.castle.tiles.size - 1 { continue }
+      moves.push(:drop(room))
+      voyage = next
+    }
+  }
+
+  Course.of(start, moves + [:cross]) else panic("the bare keep can cross")
+}
+
+fn long_page_after(keys: Str) -> Text {
+  var game = Game(1)
+  game.app.advice = Advice { course: long_course(game.app.voyage) }
+  game.press(keys)
+  game.screen()
+}
+
+test "a long course opens at its first step, and scrolls above its figures" {
+  top = long_page_after("a")
+  expect top.contains(" 1.  Throw") and not top.contains("Over Molehill")
+  bottom = long_page_after("a" + each("j", "\x1b[B").repeat(40))
+  expect bottom.contains("30. Over Molehill") and not bottom.contains(" 1.  Throw")
+  expect top.contains("At the crossing") and bottom.contains("At the crossing")
+  expect long_page_after(each("ajjjkkk", "ajjj\x1ba", "\t\ta")) == top
 }
 
 test "the bare keep's course is just the crossing" {
@@ -298,6 +329,23 @@ test "c asks nothing if it's the next step of a course that's being followed" {
   expect Game(1, "{keys}\rc").app.voyage.crossed == 2
   expect Game(1, "{keys}\rcc").screen().contains("cross with no move")
   expect Game(1, "{keys}{escape}c").screen().contains("cross with no move")
+}
+
+test "the question about crossing keeps the following, unless it's answered with y" {
+  var game = Game(22, "{suit_two_peaks}c")
+  course = Course.of(game.app.voyage, [:use(:ballroom), :cross]) else panic("that's allowed")
+  game.app.advice = Advice { course }
+  game.press("a\r")
+  following = game.screen()
+  expect following.contains("step 1 of 2: press u.")
+
+  game.press("c")
+  expect game.screen().contains("cross with no move")
+  expect game.screen().contains("step 1 of 2: use the Ballroom.")
+  game.press(each("c", "d", "u", "z", escape))
+  expect game.screen() == following
+  game.press("cy")
+  expect not game.screen().contains("Navigator") and game.app.voyage.crossed == 2
 }
 
 test "the arrival counts each peak once, right after the verdict" {

@@ -6,7 +6,7 @@ import ./balloon
 import ./board
 import ./cards
 import ./castle_art { Grid }
-import ./navigator
+import ./navigator_line
 import ./pages
 import ./palette
 import ./panel
@@ -192,7 +192,7 @@ fn draw(edit frame: Frame, app: App) {
   castle_art.draw_castle(edit frame, grid, app, next)
   balloon.draw_balloon(edit frame, left, balloon_top, outline, app.voyage, next)
   if app.fall is some(fall) { castle_art.draw_fall(edit frame, grid, fall, panel_top) }
-  navigator.draw_line(edit frame, left + 1, grid.top - 1, app)
+  navigator_line.draw(edit frame, left + 1, grid.top - 1, app)
   draw_panel(edit frame, left + 1, panel_top, app)
 }
 
