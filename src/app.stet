@@ -3,6 +3,7 @@ part navigator
 
 import ./board { Spot, keep_spot }
 import ./course { Course }
+import ./course_move { CourseMove }
 import ./refusals { Refusal }
 import ./rooms { Room }
 import ./voyage { Move, Voyage }
@@ -251,15 +252,18 @@ fn App.play(edit self, move: Move) {
   claim if (old @voyage).after(move) returns next { identical(@voyage, next) }
 
   // Only readying a course's next step moves the cursor.
-  claim (old self).step() == move or @cursor == old @cursor
+  claim (old self).step()?.as_move() == move or @cursor == old @cursor
 
   // **A step gives just the voyage that the course showed,** and so its log too.
-  claim if old @advice is some(Advice { course, .. }) and course.next_step().move == move {
+  claim if old @advice is some(Advice { course, .. })
+      and course.next_step().move.as_move() == move {
     identical(@voyage, course.next_step().after)
   }
 
   // The following then goes on with the next step of the same course.
-  claim if (old self).step() == move and move is not :cross and old @advice is some(was) {
+  claim if (old self).step()?.as_move() == move
+      and move is not :cross
+      and old @advice is some(was) {
     @advice is some(now)
       and now.is_followed
       and identical(now.course.steps, was.course.steps)

@@ -1,7 +1,7 @@
 import ./story
 import ./trips { unfinished_walk }
 
-fn Course.moves_left(self) -> List<Move> { @steps[@done..].map(step => step.move) }
+fn Course.moves_left(self) -> List<CourseMove> { @steps[@done..].map(step => step.move) }
 
 test "a course has to be allowed, and to end at its first crossing" {
   voyage = Voyage.deal(1)
@@ -13,11 +13,8 @@ test "a course has to be allowed, and to end at its first crossing" {
   expect Course.of(voyage, [:drop(:ballroom), :cross, :drop(:larder)]) is none
 }
 
-test "a course never drops the stopped rooms in one move" {
-  moves: [Move] = [:drop(:dynamo), :drop_stopped, :cross]
-  voyage = Voyage.deal(1)
-  expect voyage.after(moves[0]).after(moves[1]).allows(moves[2])
-    and Course.of(voyage, moves) is none
+test "a course never drops the stopped rooms in one move" (move: CourseMove) {
+  expect move.as_move() is not :drop_stopped
 }
 
 test "a course goes on only after its own next step" {
@@ -42,7 +39,7 @@ test "after any moves, each step logs what it showed, and leaves the rest as the
   for i, step in course.steps {
     expect Course.plot(earlier, voyage).moves_left() == course.moves_left()[i..]
     earlier.push(voyage)
-    voyage = voyage.after(step.move)
+    voyage = voyage.after(step.move.as_move())
     expect story.tell(voyage.log[voyage.log.size - 1]) == story.tell(step.entry())
   }
 

@@ -33,7 +33,7 @@ pub fn App.stop_following(edit self) { @advice = none }
 pub fn App.is_following(self) -> Bool { @advice is some(advice) and advice.is_followed }
 
 // The next step of the course that's being followed.
-pub fn App.step(self) -> Move? {
+pub fn App.step(self) -> CourseMove? {
   if @is_following() { @advice?.course.next_step().move } else { none }
 }
 
@@ -42,7 +42,7 @@ fn App.ready_step(edit self) {
   match move {
     :drop(room) | :use(room) => (@carried, @cursor) = (none, @voyage.castle.tiles[room].spot)
     :shift(room, spot) => (@carried, @cursor) = (room, spot)
-    :drop_stopped | :cross => @carried = none
+    :cross => @carried = none
   }
 }
 
@@ -50,9 +50,9 @@ fn App.ready_step(edit self) {
 pub fn App.is_step_ready(self) -> Bool {
   move = @step() else return false
   @question is none and match move {
-    :drop(_) | :shift(_, _) => @pending() == move
+    :drop(_) | :shift(_, _) => @pending() == move.as_move()
     :use(room) => @carried is none and @selected() == room
-    :drop_stopped | :cross => @carried is none
+    :cross => @carried is none
   }
 }
 

@@ -47,15 +47,15 @@ test "the page has the log's words, and the model's figures at the crossing" {
       )
     }
 
-    model = model.after(step.move) else panic("the model refuses a step")
-    voyage = voyage.after(step.move)
+    model = model.after(step.move.as_move()) else panic("the model refuses a step")
+    voyage = voyage.after(step.move.as_move())
     expect game.steps()[i] == "{i + 1}. {story.log_lines(voyage)[voyage.log.size - 1].trim()}"
   }
 }
 
 // Drops the rooms one at a time, which takes more steps than the navigator would.
 fn long_course(start: Voyage) -> Course {
-  var voyage = copy start, moves = List<Move>()
+  var voyage = copy start, moves = List<CourseMove>()
   while voyage.castle.tiles.size > 1 {
     for room in Room.all {
       next = voyage.after(:drop(room)) catch _ { continue }
@@ -260,8 +260,9 @@ test "whatever is typed, the line lasts as long as the following, and its key is
         or key == escape and before.page is :castle and before.question is none {
       to_follow.clear()
     } else if is_on_course and key == "\r" and to_follow.is_empty() {
-      to_follow =
-        (before.advice?.course else panic("it's on the page")).steps.map(step => step.move)
+      to_follow = (before.advice?.course else panic("it's on the page")).steps.map(
+        step => step.move.as_move()
+      )
     }
 
     if game.app.page is not :castle { continue }

@@ -1,18 +1,17 @@
 // The line that guides the player while a course is being followed.
 import extra/tui { Frame }
 import ./app { Advice, App }
+import ./course { Step }
 import ./palette
 import ./story
-import ./voyage { Entry }
 
 // The step's key, and what the step is.
-fn hints(entry: Entry) -> (Char, Text) {
-  match entry.move {
+fn hints(step: Step) -> (Char, Text) {
+  match step.move {
     :drop(room) => ('d', "drop the {room.title}")
-    :drop_stopped => ('x', "drop the stopped rooms")
-    :shift(room, _) => ('s', "shift the {room.title} {story.directions(entry.offset)}")
+    :shift(room, _) => ('s', "shift the {room.title} {story.directions(step.entry().offset)}")
     :use(room) => ('u', "use the {room.title}")
-    :cross => ('c', "cross {entry.mountain.name}")
+    :cross => ('c', "cross {step.entry().mountain.name}")
   }
 }
 
@@ -20,7 +19,7 @@ fn hints(entry: Entry) -> (Char, Text) {
 pub fn draw(edit frame: Frame, left: Int, row: Int, app: App) {
   some(Advice { course, is_followed: true }) = app.advice else return
 
-  (key, deed) = hints(course.next_step().entry())
+  (key, deed) = hints(course.next_step())
   guidance = if app.is_step_ready() { "press {key}" } else { deed }
   line = "Navigator, step {course.done + 1} of {course.steps.size}: {guidance}."
   frame.put(0, row, " ".repeat(frame.columns), palette.plain)

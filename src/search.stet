@@ -1,9 +1,10 @@
 // Looks for a good way over all the mountains ahead. It's a beam search: it keeps a few promising
 // plans, tries every move after each, and keeps a few of those. It uses no clock and no chance.
+import ./course_move { CourseMove }
 import ./mountains { Mountain }
 import ./rooms { Room }
 import ./sketch { Sketch, helpers }
-import ./voyage { Move, Voyage }
+import ./voyage { Voyage }
 
 // How many plans of a kind are kept, shared out among the peaks ahead. More give better advice, and
 // take longer. The last peaks get the most, since a small castle has few ways to stay balanced.
@@ -19,7 +20,7 @@ const cost_per_move = 5
 const most_percent_per_ton = 80
 
 // Some moves, and what they leave.
-data Plan { moves: List<Move>, sketch: Sketch }
+data Plan { moves: List<CourseMove>, sketch: Sketch }
 
 // The best few plans that have been offered, with the best first.
 type Shortlist { width: Size, plans: List<Plan> = [], ratings: List<Int> = [] }
@@ -46,10 +47,10 @@ fn Shortlist.offer(edit self, rating: Int, take plan: Plan) {
 fn totals(sketch: Sketch) -> (Int, Int, Int) { (sketch.weight, sketch.lean, sketch.comfort) }
 
 // A crossing after no helper, one or two. Nothing is gained by using a helper any earlier.
-const ways_to_cross: List<List<Move>> = list_ways_to_cross()
+const ways_to_cross: List<List<CourseMove>> = list_ways_to_cross()
 
-fn list_ways_to_cross() -> List<List<Move>> {
-  var ways: List<List<Move>> = [[:cross]]
+fn list_ways_to_cross() -> List<List<CourseMove>> {
+  var ways: List<List<CourseMove>> = [[:cross]]
   for room in helpers { ways.push([:use(room), :cross]) }
   for i, first in helpers {
     for second in helpers[i + 1..] { ways.push([:use(first), :use(second), :cross]) }
@@ -59,7 +60,7 @@ fn list_ways_to_cross() -> List<List<Move>> {
 }
 
 // Returns none if one of the moves isn't allowed.
-fn Plan.then(self, moves: [Move], peak: Mountain) -> Plan? {
+fn Plan.then(self, moves: [CourseMove], peak: Mountain) -> Plan? {
   var sketch = @sketch
   for move in moves { sketch = try sketch.after(move, peak) }
   Plan { moves: @moves + moves, sketch }
@@ -75,11 +76,11 @@ fn Plan.then_cross(self, peak: Mountain) -> Plan? {
 }
 
 // This leaves out the Crane, whose shifts doubled the time and didn't raise the scores.
-fn moves_to_try(sketch: Sketch, peak: Mountain) -> List<Move> {
+fn moves_to_try(sketch: Sketch, peak: Mountain) -> List<CourseMove> {
   // Once the castle can cross, any other drop can wait for a later peak.
   may_drop = sketch.excess(peak) != (0, 0)
   spots = if sketch.shifts_left > 0 { sketch.free_spots() } else { [] }
-  var moves = List<Move>()
+  var moves = List<CourseMove>()
   for room in Room.all {
     if not sketch.has(room) { continue }
     if may_drop { moves.push(:drop(room)) }
@@ -182,7 +183,7 @@ fn with_best_ending(take plan: Plan, start: Plan, peak: Mountain) -> Plan {
 }
 
 // Returns the moves of the best plan that was found, as far as its first crossing.
-pub fn way_over(voyage: Voyage) -> List<Move> {
+pub fn way_over(voyage: Voyage) -> List<CourseMove> {
   require not voyage.has_arrived()
 
   ahead = voyage.route.mountains[voyage.crossed..]

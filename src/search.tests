@@ -4,7 +4,7 @@ import ./mountains { Route, Weather }
 import ./trips { trip, unfinished_walk, walk_from }
 
 fn followed(take voyage: Voyage) -> Voyage {
-  for move in way_over(voyage) { voyage = voyage.after(move) }
+  for move in way_over(voyage) { voyage = voyage.after(move.as_move()) }
   voyage
 }
 
@@ -46,10 +46,10 @@ test "after any moves, the model allows each step, and only the last one crosses
   set_time_limit(120s)
   start = unfinished_walk(seed, 100).end
   moves = way_over(start.voyage)
-  expect moves.find(:cross) == moves.size - 1 and not moves.has(:drop_stopped)
+  expect moves.find(:cross) == moves.size - 1
   var model = copy start.model
   for move in moves {
-    model = model.after(move) else panic("the model refuses a step")
+    model = model.after(move.as_move()) else panic("the model refuses a step")
   }
 }
 
@@ -80,7 +80,7 @@ fn expect_unbeaten_at_the_last_peak(seed: u32) {
   var model = copy start.model
   for move in way_over(start.voyage) {
     expect not can_beat(model, score, 3)
-    model = model.after(move) else panic("the model refuses a step")
+    model = model.after(move.as_move()) else panic("the model refuses a step")
   }
 }
 

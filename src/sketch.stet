@@ -1,9 +1,10 @@
 // The navigator's sketch of a voyage: the same rules on bits and arrays, with no log, so that a
 // search can try a million moves. It only proposes moves, and `Voyage.after` decides.
 import ./board { Spot, keep_spot }
+import ./course_move { CourseMove }
 import ./mountains { Mountain }
 import ./rooms { Room, likes, max_cheer, neighbor_bonus, use_of }
-import ./voyage { Move, Voyage, shifts_per_peak, uses_per_peak }
+import ./voyage { Voyage, shifts_per_peak, uses_per_peak }
 
 // A set of squares, with a bit for each. A spare bit ends each row, so that no step wraps round.
 type Squares = u64
@@ -158,17 +159,12 @@ pub fn Sketch.excess(self, peak: Mountain) -> (Int, Int) {
 pub const helpers: List<Room> = Room.all.filter(room => use_of(room) is some(:lift(_) | :steady(_)))
 
 // Returns none if the move isn't allowed before this peak.
-pub fn Sketch.after(self, move: Move, peak: Mountain) -> Sketch? {
+pub fn Sketch.after(self, move: CourseMove, peak: Mountain) -> Sketch? {
   var next = self
   match move {
     :drop(room) => {
       if room == :keep or not @has(room) { return none }
       next.built &= ~@square(room)
-      next.settle()
-    }
-    :drop_stopped => {
-      if @working == @built { return none }
-      next.built = @working
       next.settle()
     }
     :shift(room, spot) => {

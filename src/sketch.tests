@@ -1,5 +1,6 @@
 import ./model { Model }
 import ./trips { walk }
+import ./voyage { Move }
 
 fn expect_same(sketch: Sketch, model: Model) {
   expect Room.all.filter(room => sketch.has(room)) == model.aboard()
@@ -9,12 +10,29 @@ fn expect_same(sketch: Sketch, model: Model) {
   expect (sketch.shifts_left, sketch.uses_left) == (model.shifts_left(), model.uses_left())
 }
 
+fn as_course_move(move: Move) -> CourseMove? {
+  match move {
+    :drop(room) => :drop(room)
+    :shift(room, spot) => :shift(room, spot)
+    :use(room) => :use(room)
+    :cross => :cross
+    :drop_stopped => none
+  }
+}
+
 test "a sketch agrees with the model, whether it's played on or drawn afresh" (seed: u32) {
   set_time_limit(120s)
   var sketch = Sketch.of(Voyage.deal(seed))
   for turn in walk(seed, 150).turns {
     peak = turn.before.voyage.ahead() else break
-    sketched = sketch.after(turn.move, peak)
+
+    // The navigator only meets what the player's x has left, which it draws afresh.
+    sketched = if as_course_move(turn.move) is some(move) {
+      sketch.after(move, peak)
+    } else {
+      turn.after.map(after => Sketch.of(after.voyage))
+    }
+
     expect (sketched is none) == (turn.after is none)
     after = turn.after else continue
     sketch = sketched else continue
