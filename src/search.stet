@@ -22,27 +22,28 @@ const most_percent_per_ton = 80
 // Some moves, and what they leave.
 data Plan { moves: List<CourseMove>, sketch: Sketch }
 
+data RatedPlan { rating: Int, plan: Plan }
+
 // The best few plans that have been offered, with the best first.
-type Shortlist { width: Size, plans: List<Plan> = [], ratings: List<Int> = [] }
+type Shortlist { width: Size, best: List<RatedPlan> = [] }
 
 fn Shortlist.wants(self, rating: Int) -> Bool {
-  @ratings.size < @width or rating > @ratings[@width - 1]
+  @best.size < @width or rating > @best[@width - 1].rating
 }
 
 fn Shortlist.offer(edit self, rating: Int, take plan: Plan) {
   // The same moves in another order would otherwise fill the list.
-  if @plans.find_where(other => totals(other.sketch) == totals(plan.sketch)) is some(twin) {
-    if @ratings[twin] >= rating { return }
-    @plans.remove(twin)
-    @ratings.remove(twin)
+  if @best.find_where(other => totals(other.plan.sketch) == totals(plan.sketch)) is some(twin) {
+    if @best[twin].rating >= rating { return }
+    @best.remove(twin)
   }
 
-  place = @ratings.count(other => other >= rating)
-  @plans.insert(place, plan)
-  @ratings.insert(place, rating)
-  @plans.truncate(@width)
-  @ratings.truncate(@width)
+  place = @best.count(other => other.rating >= rating)
+  @best.insert(place, RatedPlan { rating, plan })
+  @best.truncate(@width)
 }
+
+fn Shortlist.plans(self) -> List<Plan> { @best.map(rated => copy rated.plan) }
 
 fn totals(sketch: Sketch) -> (Int, Int, Int) { (sketch.weight, sketch.lean, sketch.comfort) }
 
@@ -140,10 +141,10 @@ fn over_peak(take plans: List<Plan>, peak: Mountain, later: [Mountain], width: S
       }
     }
 
-    plans = kinds.values().flat_map(kind => copy kind.plans)
+    plans = kinds.values().flat_map(kind => kind.plans())
   }
 
-  take crossed.plans
+  crossed.plans()
 }
 
 // At the last peak, every way over with up to this many drops is tried.
