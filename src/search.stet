@@ -110,7 +110,12 @@ fn worth(sketch: Sketch, move_count: Int, later: [Mountain]) -> Int {
 // A guess at what's still to be paid before the castle can cross.
 fn cost_to_cross(sketch: Sketch, peak: Mountain, is_last: Bool) -> Int {
   (tons, lean) = sketch.excess(peak)
-  tons * (cost_per_ton_over + if is_last { cost_per_ton } else { 0 }) + lean * cost_per_lean_over
+
+  // Before any other peak, `burden` already counts up to `cost_per_ton` against each of these tons.
+  // The last has no burden, since what crosses it is kept. So that cost is added here, or a plan
+  // would gain less there by shedding a ton that has to go.
+  per_ton = cost_per_ton_over + if is_last { cost_per_ton } else { 0 }
+  tons * per_ton + lean * cost_per_lean_over
 }
 
 // Returns the best few ways to carry these plans over the peak. There's always one, since rooms are

@@ -3,7 +3,7 @@
 import ./board { Spot, keep_spot }
 import ./course_move { CourseMove }
 import ./mountains { Mountain }
-import ./rooms { Room, likes, max_cheer, neighbor_bonus, use_of }
+import ./rooms { Room, Supply, likes, max_cheer, neighbor_bonus, use_of }
 import ./voyage { Voyage, shifts_per_peak, uses_per_peak }
 
 // A set of squares, with a bit for each. A spare bit ends each row, so that no step wraps round.
@@ -11,6 +11,7 @@ type Squares = u64
 
 const stride = board.columns + 1
 const room_count = Room.all.size
+const supply_count = Supply.all.size
 
 fn square_of(spot: Spot) -> Squares { u64(1) << (spot.row * stride + spot.column) }
 
@@ -51,7 +52,7 @@ pub type Sketch {
   built: Squares = 0,
   working: Squares = 0,
   // For each supply, the squares whose rooms need it. It means nothing outside `built`.
-  needy: [Squares; 4] = [0; 4],
+  needy: [Squares; supply_count] = [0; supply_count],
   pub readonly shifts_left: Int,
   pub readonly uses_left: Int,
   pub readonly weight: Int = 0,
@@ -108,7 +109,8 @@ fn Sketch.attached(self) -> Squares {
 fn Sketch.supplied(self) -> Squares {
   var lacking = @needy, working = u64(0)
   loop {
-    started = @built & ~working & ~(lacking[0] | lacking[1] | lacking[2] | lacking[3])
+    var started = @built & ~working
+    for squares in lacking { started &= ~squares }
     if started == 0 { return working }
     working |= started
     for giver in givers {
