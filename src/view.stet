@@ -1,11 +1,13 @@
-// What the screen shows, and what each key does.
+// Lays the screen out, and passes the keys to keys.stet.
 import extra/term_ui as ui
-import extra/tui { Frame, Key, Mods }
-import ./app { App, Question, random_seed }
+import extra/tui { Frame }
+import ./app { App }
 import ./balloon
 import ./board
 import ./cards
 import ./castle_art { Grid }
+import ./key_row
+import ./keys { take_key }
 import ./navigator_line
 import ./pages
 import ./palette
@@ -41,135 +43,6 @@ pub fn show(edit app: App) {
   })
 }
 
-spec fn is_just_over_a_peak(app: App) -> Bool {
-  app.voyage.log.last()?.move == :cross and not app.is_following()
-}
-
-// Returns false to pass the key on.
-fn take_key(edit app: App, key: Key, mods: Mods) -> Bool {
-  // **A key with Alt never changes the castle or the log.**
-  claim if mods.has_alt { identical(app.voyage, old app.voyage) }
-  claim if mods.has_alt {
-    app.page == old app.page
-      and app.carried == old app.carried
-      and app.is_following() == (old app).is_following()
-  }
-
-  // **Pressing only c crosses one peak at most,** unless only the keep is left. A c that changes
-  // the voyage leaves it just over a peak, and from there no c changes it again.
-  claim if key is :char('c') and not identical(app.voyage, old app.voyage) {
-    app.voyage.crossed == old app.voyage.crossed + 1 and is_just_over_a_peak(app)
-  }
-
-  claim if key is :char('c')
-      and is_just_over_a_peak(old app)
-      and old app.voyage.castle.tiles.size > 1 {
-    identical(app.voyage, old app.voyage) and is_just_over_a_peak(app)
-  }
-
-  // A key with a modifier only answers no, and goes on, so that Ctrl-C and Ctrl-Z still work.
-  if mods is not :plain {
-    app.close_question()
-    return false
-  }
-
-  if app.page is not :castle { return press_on_page(edit app, key) }
-  press(edit app, key)
-  true
-}
-
-// Returns false to leave the key to the page's list.
-fn press_on_page(edit app: App, key: Key) -> Bool {
-  match key {
-    :enter if app.page is :course => app.follow()
-    :escape | :enter | :tab | :char('?' | 'q') => app.page = :castle
-    :char('j') => ui.scroll_by(pages.scroller, 1)
-    :char('k') => ui.scroll_by(pages.scroller, -1)
-    else => return false
-  }
-
-  true
-}
-
-fn leave_unless_under_way(edit app: App, question: Question) {
-  if app.is_under_way() { app.open_question(question) } else { go_ahead(edit app, question) }
-}
-
-fn go_ahead(edit app: App, question: Question) {
-  match question {
-    :quit => ui.quit()
-    :new_deal => app = App.new(random_seed())
-    :cross => app.cross()
-    :drop_stopped => app.drop_stopped()
-  }
-}
-
-table yes_key(question: Question) -> Char {
-  :quit or :new_deal or :cross => 'y'
-  :drop_stopped                => 'x'
-}
-
-// Any key but the one for yes only closes the question.
-fn answer(edit app: App, question: Question, key: Key) {
-  if key == :char(yes_key(question)) { go_ahead(edit app, question) }
-  app.close_question()
-}
-
-fn press(edit app: App, key: Key) {
-  if app.question is some(question) { return answer(edit app, question, key) }
-
-  match key {
-    :left | :char('h') => app.move_cursor(-1, 0)
-    :right | :char('l') => app.move_cursor(1, 0)
-    :up | :char('k') => app.move_cursor(0, -1)
-    :down | :char('j') => app.move_cursor(0, 1)
-    :tab => app.page = :log
-    :char('?') => app.page = :rules
-    :escape => {
-      app.stop_following()
-      if app.carried is not none { app.put_back() }
-    }
-    :char('a') => app.ask_navigator()
-    :char('n') => leave_unless_under_way(edit app, :new_deal)
-    :char('q') => leave_unless_under_way(edit app, :quit)
-    else => if app.carried is none {
-      press_to_choose(edit app, key)
-    } else if app.carries_for_navigator() {
-      press_to_shift_as_advised(edit app, key)
-    } else {
-      press_to_shift(edit app, key)
-    }
-  }
-}
-
-fn press_to_choose(edit app: App, key: Key) {
-  match key {
-    :char('d') => app.drop_or_put_down()
-    :char('x') => app.drop_stopped()
-    :char('s') => app.pick_up()
-    :char('u') => app.use()
-    :char('z') => app.undo()
-    :char('c') => app.cross_unless_hasty()
-    else => {}
-  }
-}
-
-fn press_to_shift(edit app: App, key: Key) {
-  match key {
-    :enter | :char('s' | ' ') => app.drop_or_put_down()
-    else => {}
-  }
-}
-
-// Enter doesn't put this room down, since it may be the key that has just picked it up.
-fn press_to_shift_as_advised(edit app: App, key: Key) {
-  match key {
-    :char('s') => app.drop_or_put_down()
-    :char('z') => app.undo()
-    else => {}
-  }
-}
-
 fn draw(edit frame: Frame, app: App) {
   for row in 0..frame.rows { frame.put(0, row, " ".repeat(frame.columns), palette.plain) }
 
@@ -203,56 +76,7 @@ fn draw_panel(edit frame: Frame, left: Int, top: Int, app: App) {
   has_keys = rows.size <= panel.height or app.question is some(:quit | :new_deal | :cross)
   shown = rows.first_items(if has_keys { panel.height } else { panel.crowded_height })
   for i, row in shown { frame.put_row(left, top + i, row) }
-  if has_keys { draw_keys(edit frame, left, top + panel.height, app) }
-}
-
-const cross_now = "cross now!"
-
-fn draw_keys(edit frame: Frame, left: Int, row: Int, app: App) {
-  hints = keys(app)
-  is_tight = hints.map(((key, label)) => "{key} {label}").join("  ").size >= width
-  gap = if is_tight { " " } else { "  " }
-  frame.put(left, row, "", palette.plain)
-  for (key, label) in hints {
-    frame.append(key, palette.key)
-    frame.append(" {label}{gap}", if label == cross_now { palette.good } else { palette.faint })
+  if has_keys {
+    key_row.draw(edit frame, left, top + panel.height, width, app)
   }
-}
-
-// What yes does, and what any other key does.
-table answers(question: Question) -> (Str, Str) {
-  :quit or :new_deal => ("yes, abandon this voyage", "sail on")
-  :cross             => ("yes, cross with no move", "stay")
-  :drop_stopped      => ("throw them overboard", "keep them")
-}
-
-fn keys(app: App) -> List<(Text, Text)> {
-  if app.question is some(question) {
-    (yes, no) = answers(question)
-    return [("{yes_key(question)}", yes), ("any other key", no)]
-  }
-
-  if app.voyage.has_arrived() { return [("Tab", "log"), ("n", "new deal"), ("q", "quit")] }
-  if app.carried is not none {
-    var hints: List<(Text, Text)> = [
-      ("arrows", "carry it"),
-      ("s", "put it down"),
-      ("Esc", "put it back"),
-    ]
-    if app.carries_for_navigator() { hints += [("z", "undo"), ("a", "ask")] }
-    return hints
-  }
-
-  [
-    ("d", "drop"),
-    ("s", "shift"),
-    ("u", "use"),
-    ("z", "undo"),
-    ("c", if app.voyage.allows(:cross) { cross_now } else { "cross" }),
-    ("a", "ask"),
-    ("Tab", "log"),
-    ("?", "rules"),
-    ("n", "new"),
-    ("q", "quit"),
-  ]
 }

@@ -1,4 +1,5 @@
 import random
+import extra/tui { Key }
 import ./game { Game, bare_keep, escape, keep_and_aviary, squeezed, suit_two_peaks }
 import ./rooms
 import ./story
@@ -82,6 +83,12 @@ test "the load, the lean and the comfort are shown, with what the drop would mak
   expect words.contains("Lean ◄9 → 3►") and words.contains("calm: ◄20 to 20►")
   expect words.contains("Comfort 128♥ → 120♥")
   expect Game(1, "hhh").words().contains("Lean ◄9 → 75►!")
+}
+
+test "the row of keys turns c green once the castle can cross" {
+  (keys, label, style) = each(("", " cross ", palette.faint), ("d", " cross now! ", palette.good))
+  expect Game(1, keys).frame.runs()[23].first_where(run => run.text.starts_with(label))?.style
+    == style
 }
 
 test "c crosses once the castle is light enough" {
