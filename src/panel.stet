@@ -43,7 +43,7 @@ fn supply_run(supply: Supply) -> Run {
   run("{palette.supply_mark(supply)} {supply.name}", palette.ink(palette.supply_color(supply)))
 }
 
-fn describe(castle: Castle, room: Room, is_carried: Bool) -> List<Run> {
+fn describe(castle: Castle, room: Room) -> List<Run> {
   var runs: List<Run> = [run("{room.title}. ", palette.strong)]
   for i, supply in room.needs {
     givers = Room.all.filter(giver => giver.gives == supply and castle.supplies(giver, room))
@@ -74,14 +74,10 @@ fn describe(castle: Castle, room: Room, is_carried: Bool) -> List<Run> {
   }
 
   if room == :keep { runs.push(run("Anything cut off from it falls.")) }
-  if not castle.works(room) and not is_carried {
-    runs += [run("x", palette.key), run(" drops the stopped rooms.")]
-  }
-
   runs
 }
 
-fn ending(voyage: Voyage, score: Int, peaks_asked: Size) -> List<Paragraph> {
+fn arrival(voyage: Voyage, score: Int, peaks_asked: Size) -> List<Paragraph> {
   var out: List<Paragraph> = [
     Paragraph { kind: :notice, runs: [run(story.arrival(score), palette.key)] },
   ]
@@ -101,64 +97,79 @@ fn ending(voyage: Voyage, score: Int, peaks_asked: Size) -> List<Paragraph> {
   out
 }
 
-fn paragraphs(app: App) -> List<Paragraph> {
-  if app.voyage.score() is some(score) { return ending(app.voyage, score, app.asked.size) }
+const cuts_off_more = "The stopped rooms hold up working ones. Press x again to lose those too."
 
-  if app.warning() is some(after) {
+fn warning(voyage: Voyage, after: Voyage) -> List<Paragraph> {
+  [
+    Paragraph { kind: :notice, runs: [run(cuts_off_more, palette.bad)] },
+    Paragraph { kind: :preview, runs: offer("x", after.log[voyage.log.size]) },
+  ]
+}
+
+// The room is described as it would be once put down, or as it still stands if it can't be.
+fn carried_room(app: App, room: Room) -> List<Paragraph> {
+  if app.preview() is some(after) {
     return [
-      Paragraph { kind: :notice, runs: [run(cuts_off_more, palette.bad)] },
-      Paragraph { kind: :preview, runs: offer("x", after.log[app.voyage.log.size]) },
+      Paragraph { kind: :detail, runs: describe(after.castle, room) },
+      Paragraph { kind: :preview, runs: offer("s", after.log[app.voyage.log.size]) },
     ]
   }
 
-  var out = List<Paragraph>()
-  next = app.preview()
-  if app.carried is some(room) {
+  var out: List<Paragraph> = [Paragraph { kind: :detail, runs: describe(app.voyage.castle, room) }]
+  if app.notice.is_empty() {
     out.push(Paragraph {
-      kind: :detail,
-      runs: describe((next else app.voyage).castle, room, is_carried: true),
+      kind: :notice,
+      runs: [run("Carry it to a free square that touches the castle.")],
     })
-
-    if next is none and app.notice.is_empty() {
-      out.push(Paragraph {
-        kind: :notice,
-        runs: [run("Carry it to a free square that touches the castle.")],
-      })
-    }
-  } else if app.selected() is some(room) {
-    out.push(Paragraph {
-      kind: :detail,
-      runs: describe(app.voyage.castle, room, is_carried: false),
-    })
-
-    if app.use_preview() is some(after) {
-      out.push(Paragraph { kind: :preview, runs: offer_use(app.voyage, after) })
-    }
-  }
-
-  if next is some(after) and after.log.last() is some(entry) {
-    out.push(Paragraph {
-      kind: :preview,
-      runs: offer(if entry.move is :drop(_) { "d" } else { "s" }, entry),
-    })
-  }
-
-  if not app.notice.is_empty() {
-    out.push(Paragraph { kind: :notice, runs: [run(app.notice, palette.bad)] })
-  } else if app.voyage.log.last() is some(entry) {
-    out.push(Paragraph {
-      kind: :aside,
-      runs: [run("Log: {story.as_text(story.tell(entry))}", palette.faint)],
-    })
-  } else {
-    out.push(Paragraph { kind: :aside, runs: [run(welcome, palette.faint)] })
   }
 
   out
 }
 
-const cuts_off_more = "The stopped rooms hold up working ones. Press x again to lose those too."
+fn chosen_room(app: App, room: Room) -> List<Paragraph> {
+  var description = describe(app.voyage.castle, room)
+  if not app.voyage.castle.works(room) {
+    description += [run("x", palette.key), run(" drops the stopped rooms.")]
+  }
+
+  var out: List<Paragraph> = [Paragraph { kind: :detail, runs: description }]
+  if app.use_preview() is some(after) {
+    out.push(Paragraph { kind: :preview, runs: offer_use(app.voyage, after) })
+  }
+
+  if app.preview() is some(after) {
+    out.push(Paragraph { kind: :preview, runs: offer("d", after.log[app.voyage.log.size]) })
+  }
+
+  out
+}
+
 const welcome = "Choose a room with the arrow keys, or press ? for the rules."
+
+// Why the last key was refused, or else the log's last line.
+fn latest_news(app: App) -> Paragraph {
+  if not app.notice.is_empty() {
+    return Paragraph { kind: :notice, runs: [run(app.notice, palette.bad)] }
+  }
+
+  logged = app.voyage.log.last().map(entry => "Log: {story.as_text(story.tell(entry))}")
+  Paragraph { kind: :aside, runs: [run(logged else welcome, palette.faint)] }
+}
+
+fn paragraphs(app: App) -> List<Paragraph> {
+  if app.voyage.score() is some(score) { return arrival(app.voyage, score, app.asked.size) }
+  if app.warning() is some(after) { return warning(app.voyage, after) }
+
+  var out = List<Paragraph>()
+  if app.carried is some(room) {
+    out = carried_room(app, room)
+  } else if app.selected() is some(room) {
+    out = chosen_room(app, room)
+  }
+
+  out.push(latest_news(app))
+  out
+}
 
 fn fitted(take all: List<Wrapped>) -> List<Wrapped> {
   // **A preview is never left out to make space.**
