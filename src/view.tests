@@ -303,13 +303,6 @@ test "an x that would cut off working rooms is previewed first, and the log repe
   expect Game(1, "ldxxz").screen() == Game(1, "ld").screen()
 }
 
-test "any key but x only closes its warning" (key: Key, mods: tui.Mods) {
-  if key is :char('x') and mods is :plain { return }
-  var game = Game(1, "ldhx")
-  game.press_key(key, mods)
-  expect game.screen() == Game(1, "ldh").screen()
-}
-
 test "the arrival gives the score, the next rank and the dearest sacrifice" {
   words = Game(1, "{bare_keep}ccccccc").words()
   expect words.contains("You arrive with 2 comfort.")
@@ -362,16 +355,6 @@ test "c asks nothing if it's refused, or for the bare keep" {
   expect Game(1, "{bare_keep}ccccccc").screen().contains("You arrive with 2 comfort.")
 }
 
-test "any key but y only closes the question about crossing" (key: Key, mods: tui.Mods) {
-  set_time_limit(120s)
-  if key is :char('y') and mods is :plain { return }
-  var game = Game(22, "{suit_two_peaks}chk")
-  before = game.screen()
-  game.send("c")
-  game.press_key(key, mods)
-  expect game.screen() == before
-}
-
 test "Tab shows the log, and no move can be made from there" {
   log = Game(1, "dc\t").words()
   expect log.contains("Throw the Ballroom overboard: -18t, -17♥.")
@@ -396,8 +379,9 @@ test "a long log opens at its end, and scrolls back" {
 }
 
 test "? shows the rules, which fit on one screen" {
-  expect Game(1, "?").words().contains("Cross all seven")
-    and Game(1, "?").words().contains("over the peak.")
+  words = Game(1, "?").words()
+  expect words.contains("Cross all seven") and words.contains("over the peak.")
+  expect words.contains("It costs nothing, but the arrival counts it. arrows scroll")
   expect Game(1, "?\x1b").screen() == Game(1).screen()
 }
 
@@ -413,14 +397,28 @@ test "Ctrl-X sails on, like any other key" {
   expect Game(1, "dq\x18").screen() == Game(1, "d").screen()
 }
 
-test "any key but y closes the question, and only Ctrl-C does more" (key: Key, mods: tui.Mods) {
-  if key is :char('y') and mods is :plain { return }
-  var game = Game(1, "u")
-  before = game.screen()
-  game.send(each("n", "q"))
-  game.press_key(key, mods)
-  expect game.screen() == before
-  expect game.session.has_quit() == (key is :char('c') and mods is :ctrl)
+test "any key but yes only closes a question, and only Ctrl-C does more" (
+  key: Key,
+  mods: tui.Mods,
+) {
+  set_time_limit(120s)
+  questions: [(u32, Text, Str, Char)] = [
+    (1, "u", "n", 'y'),
+    (1, "u", "q", 'y'),
+    (22, "{suit_two_peaks}chk", "c", 'y'),
+    (1, "ldh", "x", 'x'),
+  ]
+
+  for (deal, start, opener, yes) in questions {
+    if key == :char(yes) and mods is :plain { continue }
+    var game = Game(deal, start)
+    before = game.screen()
+    game.press(opener)
+    expect game.screen().contains("any other key")
+    game.press_key(key, mods)
+    expect game.screen() == before
+    expect game.session.has_quit() == (key is :char('c') and mods is :ctrl)
+  }
 }
 
 test "Alt with a letter leaves a page open, and a room carried" {
@@ -448,15 +446,13 @@ test "a terminal that's too small says so, and takes no moves" {
 }
 
 test "no key makes a move while the previews are covered, or a question is open" {
-  cover = each("\t", "?", "a", "n", "q")
+  // The first drop leaves the cursor on the Dynamo, and the second stops some rooms.
+  (deal, start, key) = each((1, "dl", each("d", "s", "u", "z", "c")), (2, "hjjd", "x"))
+  uncovered = Game(u32(deal), "{start}{key}").app
+  expect uncovered.voyage.log.size != 1 or uncovered.carried is not none
 
-  // After this drop, the cursor is on the Dynamo, and any of these keys would otherwise act.
-  app = Game(1, "dl{cover}{each("d", "s", "u", "z", "c")}").app
-  expect app.voyage.log.size == 1 and app.carried is none
-}
-
-test "x makes no move from a page or a question" {
-  expect Game(2, "hjjd{each("\t", "?", "a", "n", "q")}x").app.voyage.log.size == 1
+  covered = Game(u32(deal), "{start}{each("\t", "?", "a", "n", "q")}{key}").app
+  expect covered.voyage.log.size == 1 and covered.carried is none
 }
 
 test "a warning stays open while the terminal is too small, and isn't answered there" {
