@@ -58,6 +58,11 @@ pub fn Game.screen(self) -> Text { @frame.text() }
 // The screen's words, however they're wrapped.
 pub fn Game.words(self) -> Text { @screen().replace("\n", " ").words().list().join(" ") }
 
+// The next mountain's card, and then the room under the cursor.
+pub fn Game.highlighted(self) -> List<Text> {
+  ui.highlighted_text(@frame).lines().map(line => Text(line))
+}
+
 // Leaves out the spaces, since a line may break at other places too.
 pub fn squeezed(text: Str) -> Text { text.replace("\n", "").replace(" ", "") }
 
