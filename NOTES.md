@@ -66,8 +66,8 @@ Nine rooms have a use, and no use scores by itself. Uses, shifts and drops may c
 ### Keys
 - `x` is refused if no room has stopped. `x` and `a` do nothing after arrival, or while the player
   carries a room of their own choosing.
-- Enter and Space put down a room as `s` does, unless the navigator picked it up. While it's carried
-  for the navigator, `z` and `a` work too, and Esc puts it back.
+- Enter and Space put down a room as `s` does, unless the navigator picked it up. `z` and `a` work
+  while a room is carried for the navigator.
 - Quitting or dealing again in the middle of a voyage asks first. Ctrl-C doesn't ask, and prints no
   log. Nor does `n` after arrival.
 - A terminal under 80 by 24 takes no moves, since it can't show their previews. `q` quits at once.
