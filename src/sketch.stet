@@ -160,32 +160,45 @@ pub fn Sketch.excess(self, peak: Mountain) -> (Int, Int) {
 // The rooms whose use helps with the next peak, and does nothing else.
 pub const helpers: List<Room> = Room.all.filter(room => use_of(room) is some(:lift(_) | :steady(_)))
 
-// Returns none if the move isn't allowed before this peak.
+// Returns none if the move isn't allowed before this peak. Many of the search's moves aren't, so
+// each kind copies the sketch only after its first refusals.
 pub fn Sketch.after(self, move: CourseMove, peak: Mountain) -> Sketch? {
-  var next = self
   match move {
-    :drop(room) => {
-      if room == :keep or not @has(room) { return none }
-      next.built &= ~@square(room)
-      next.settle()
-    }
-    :shift(room, spot) => {
-      if room == :keep or not @has(room) { return none }
-      if @shifts_left == 0 or (@built & square_of(spot)) != 0 { return none }
-      next.shifts_left -= 1
-      next.place(room, square_of(spot))
-      next.settle()
-      if not next.has(room) { return none }
-    }
-    :use(room) => return @after_use(room)
-    :cross => {
-      if @excess(peak) != (0, 0) { return none }
-      next.used = [false; room_count]
-      (next.shifts_left, next.uses_left) = (shifts_per_peak, uses_per_peak)
-    }
+    :drop(room) => @after_drop(room)
+    :shift(room, spot) => @after_shift(room, spot)
+    :use(room) => @after_use(room)
+    :cross => @after_crossing(peak)
   }
+}
 
+fn Sketch.after_drop(self, room: Room) -> Sketch? {
+  if room == :keep or not @has(room) { return none }
+
+  var next = self
+  next.built &= ~@square(room)
+  next.settle()
   next
+}
+
+fn Sketch.after_shift(self, room: Room, spot: Spot) -> Sketch? {
+  if room == :keep or not @has(room) { return none }
+  if @shifts_left == 0 or (@built & square_of(spot)) != 0 { return none }
+
+  var next = self
+  next.shifts_left -= 1
+  next.place(room, square_of(spot))
+  next.settle()
+  if next.has(room) { next } else { none }
+}
+
+fn Sketch.after_crossing(self, peak: Mountain) -> Sketch? {
+  if @excess(peak) != (0, 0) { return none }
+  Sketch {
+    ..self,
+    used: [false; room_count],
+    shifts_left: shifts_per_peak,
+    uses_left: uses_per_peak,
+  }
 }
 
 fn Sketch.after_use(self, room: Room) -> Sketch? {
