@@ -1,5 +1,5 @@
-// A plain model of a voyage, from the words of SPEC.md and NOTES.md. It reads the tables of rooms
-// and weather, and calls none of the game's rules, so that a slip in one can't be in both.
+// A plain model of a voyage, from the words of SPEC.md, README.md and NOTES.md. It reads the tables
+// of rooms and weather, and calls none of the game's rules, so that a slip in one can't be in both.
 import random
 import ./board { Spot }
 import ./mountains { Mountain }
